@@ -1,0 +1,56 @@
+// A sling is a cable that spins clockwise about a fixed hub, which divides it into two arms.
+import ./space { Angle, Vector, full_turn, meters_per_km, radian }
+
+// Neighbors have arms of different lengths, so that they turn at different rates and every pass
+// finds the next tip somewhere new. Full spin falls off outward, which leaves room to slide the
+// card in and still match the next tip.
+pub table Planet | title: Str | hub_km: Int | arm_km: Int | full_spin: Spin {
+  earth          | "Earth"    | 0           | 1150        | 15_600
+  mars           | "Mars"     | 5400        | 900         | 18_800
+  jupiter        | "Jupiter"  | 10_800      | 1150        | 13_900
+  saturn         | "Saturn"   | 16_200      | 900         | 16_700
+  uranus         | "Uranus"   | 21_600      | 1150        | 12_300
+  neptune        | "Neptune"  | 27_000      | 900         | 13_900
+}
+
+pub fn Planet.hub(self) -> Vector { Vector { x: @hub_km * meters_per_km, y: 0 } }
+
+// The angle that a sling turns through in one tick.
+pub type Spin = Int where 0 <= it <= 20_000
+
+pub type Arm = first | second
+
+// An arm has evenly spaced notches, from the one beside the hub to the tip.
+pub const tip = 20
+pub type Notch = Int where 1 <= it <= tip
+
+// A place on a sling where a pouch can ride.
+pub data Seat { arm: Arm, notch: Notch }
+
+pub type Sling { pub readonly planet: Planet, pub readonly angle: Angle, pub readonly spin: Spin }
+
+pub fn Sling.new(planet: Planet, angle: Angle) -> Sling {
+  Sling { planet, angle, spin: planet.full_spin }
+}
+
+// Returns the sling as it will be after this many ticks, if nothing is thrown or caught.
+pub fn Sling.after(self, ticks: Size) -> Sling {
+  Sling { ..self, angle: (@angle + @spin * ticks) % full_turn }
+}
+
+// Returns where a seat is, as seen from the hub.
+pub fn Sling.offset(self, seat: Seat) -> Vector {
+  along_first = space.pointing(@angle, @planet.arm_km * meters_per_km * seat.notch / tip)
+  match seat.arm {
+    :first => along_first
+    :second => along_first.times(-1)
+  }
+}
+
+pub fn Sling.position(self, seat: Seat) -> Vector { @planet.hub().plus(@offset(seat)) }
+
+// A seat moves at right angles to its arm, at the spin times its distance from the hub.
+pub fn Sling.velocity(self, seat: Seat) -> Vector {
+  offset = @offset(seat)
+  Vector { x: offset.y * @spin / radian, y: -offset.x * @spin / radian }
+}
