@@ -61,7 +61,7 @@ fn draw_cable(edit picture: Picture, camera: Camera, drawn: Sling) {
   }
 
   for arm in Arm.all {
-    end = drawn.position(Seat { arm, notch: tip })
+    end = drawn.motion(Seat { arm, notch: tip }).position
     picture.line(camera.dot(planet.hub()), camera.dot(end), palette.of_planet(planet))
   }
 }

@@ -1,5 +1,5 @@
 // A sling is a cable that spins clockwise about a fixed hub, which divides it into two arms.
-import ./space { Angle, Vector, full_turn, meters_per_km, radian }
+import ./space { Angle, Motion, Vector, full_turn, meters_per_km, radian }
 
 // Neighbors have arms of different lengths, so that they turn at different rates and every pass
 // finds the next tip somewhere new. Full spin falls off outward, which leaves room to slide the
@@ -39,7 +39,7 @@ pub fn Sling.after(self, ticks: Size) -> Sling {
 }
 
 // Returns where a seat is, as seen from the hub.
-pub fn Sling.offset(self, seat: Seat) -> Vector {
+fn Sling.offset(self, seat: Seat) -> Vector {
   along_first = space.pointing(@angle, @planet.arm_km * meters_per_km * seat.notch / tip)
   match seat.arm {
     :first => along_first
@@ -47,10 +47,30 @@ pub fn Sling.offset(self, seat: Seat) -> Vector {
   }
 }
 
-pub fn Sling.position(self, seat: Seat) -> Vector { @planet.hub().plus(@offset(seat)) }
-
 // A seat moves at right angles to its arm, at the spin times its distance from the hub.
-pub fn Sling.velocity(self, seat: Seat) -> Vector {
+pub fn Sling.motion(self, seat: Seat) -> Motion {
   offset = @offset(seat)
-  Vector { x: offset.y * @spin / radian, y: -offset.x * @spin / radian }
+  Motion {
+    position: @planet.hub().plus(offset),
+    velocity: Vector { x: offset.y * @spin / radian, y: -offset.x * @spin / radian },
+  }
+}
+
+// Lets go of the pouch on this seat, and returns its motion. The pouch takes spin with it.
+pub fn Sling.throw(edit self, seat: Seat) -> Motion {
+  claim result == (old self).motion(seat)
+  claim @spin < old @spin or @spin == old @spin == 0
+  claim @planet == old @planet and @angle == old @angle
+
+  thrown = @motion(seat)
+  @spin -= (@spin * drain_per_mille(seat.notch)).ceil_div(1000)
+  thrown
+}
+
+const card_drain_at_tip = 140
+
+// The share of its spin that a sling loses by a throw, in thousandths. Like angular momentum, it
+// grows with the square of the distance from the hub.
+pub fn drain_per_mille(notch: Notch) -> Int {
+  (card_drain_at_tip * notch * notch).ceil_div(tip * tip)
 }

@@ -10,7 +10,32 @@ pub data Vector { x: Int, y: Int }
 
 pub fn Vector.plus(self, other: Vector) -> Vector { Vector { x: @x + other.x, y: @y + other.y } }
 
+pub fn Vector.minus(self, other: Vector) -> Vector { Vector { x: @x - other.x, y: @y - other.y } }
+
 pub fn Vector.times(self, factor: Int) -> Vector { Vector { x: @x * factor, y: @y * factor } }
+
+// Returns the length, rounded up.
+pub fn Vector.length(self) -> Int {
+  claim result >= 0 and @x * @x + @y * @y <= result * result
+  claim result == 0 or (result - 1) * (result - 1) < @x * @x + @y * @y
+
+  squared = @x * @x + @y * @y
+  root = squared.isqrt()
+  if root * root < squared { root + 1 } else { root }
+}
+
+// These two give a length and a speed in the screen's units. They round up, so that a reading is
+// within a limit exactly when the true value is.
+pub fn Vector.km(self) -> Int { @length().ceil_div(meters_per_km) }
+
+pub fn Vector.km_per_day(self) -> Int { (@length() * ticks_per_day).ceil_div(meters_per_km) }
+
+// Something that moves in a straight line, or the motion of a seat at one instant.
+pub data Motion { position: Vector, velocity: Vector }
+
+pub fn Motion.after(self, ticks: Size) -> Motion {
+  Motion { position: @position.plus(@velocity.times(ticks)), velocity: @velocity }
+}
 
 // Angles are in millionths of a radian, clockwise from straight up.
 pub const radian = 1_000_000

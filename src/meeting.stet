@@ -1,0 +1,83 @@
+// When a tip catches a pouch, and the forecast of how near a flight comes to that.
+import ./sling { Arm, Seat, Sling, tip }
+import ./space { Motion, Vector, meters_per_km, ticks_per_day }
+
+// The limits of a catch, which the screen shows.
+pub const catch_km = 250
+pub const catch_km_per_day = 400
+
+// A pouch that has drifted for this long is out of reach.
+pub const longest_flight = 30 * ticks_per_day
+
+// How far a pouch is from a tip, and how fast it moves as seen from there.
+pub data Gap { km: Int, km_per_day: Int }
+
+pub fn Gap.between(pouch: Motion, catcher: Motion) -> Gap {
+  claim result.allows_catch() == is_within_limits(pouch, catcher)
+
+  Gap {
+    km: pouch.position.minus(catcher.position).km(),
+    km_per_day: pouch.velocity.minus(catcher.velocity).km_per_day(),
+  }
+}
+
+pub fn Gap.allows_catch(self) -> Bool { @km <= catch_km and @km_per_day <= catch_km_per_day }
+
+// The rule of a catch in exact terms, with no roots and no rounding.
+pub spec fn is_within_limits(pouch: Motion, catcher: Motion) -> Bool {
+  are_within(pouch.position, catcher.position, catch_km * meters_per_km)
+    and are_within(
+      pouch.velocity,
+      catcher.velocity,
+      catch_km_per_day * meters_per_km / ticks_per_day,
+    )
+}
+
+spec fn are_within(a: Vector, b: Vector, limit: Int) -> Bool {
+  (a.x - b.x) * (a.x - b.x) + (a.y - b.y) * (a.y - b.y) <= limit * limit
+}
+
+// The worse of the two readings, as a percentage of its limit. Up to 100 is a catch.
+pub fn Gap.strain(self) -> Int {
+  claim (result <= 100) == @allows_catch()
+
+  max((100 * @km).ceil_div(catch_km), (100 * @km_per_day).ceil_div(catch_km_per_day))
+}
+
+// An instant of a flight, counted from its release, and the gap to one tip at that instant.
+pub data Meeting { ticks: Size, arm: Arm, gap: Gap }
+
+// A flight that stays this far outside a tip's circle isn't even a near miss.
+const near_miss_km = 2 * catch_km
+
+// Returns the instant at which a pouch that's let go now comes closest to being caught by one of
+// these arms, or none if it goes wide.
+pub fn best_meeting(pouch: Motion, catcher: Sling, arms: [Arm]) -> Meeting? {
+  reach = (catcher.planet.arm_km + near_miss_km) * meters_per_km
+  (first, last) = try ticks_abreast(pouch, catcher.planet.hub().x, reach)
+  (entry_y, exit_y) = (pouch.after(first).position.y, pouch.after(last).position.y)
+  if min(entry_y, exit_y) > reach or max(entry_y, exit_y) < -reach { return none }
+
+  var best: Meeting? = none
+  for ticks in first..last + 1 {
+    for arm in arms {
+      gap = Gap.between(pouch.after(ticks), catcher.after(ticks).motion(Seat { arm, notch: tip }))
+      if best is some(so_far) and so_far.gap.strain() <= gap.strain() { continue }
+      best = Meeting { ticks, arm, gap }
+    }
+  }
+
+  best
+}
+
+// Returns the first and last ticks at which a pouch is within `reach` of `x`. It starts farther
+// away than that, since neighboring slings don't overlap.
+fn ticks_abreast(pouch: Motion, x: Int, reach: Int) -> (Size, Size)? {
+  distance = (x - pouch.position.x).abs()
+  closing_speed = pouch.velocity.x * (x - pouch.position.x).sign()
+  if closing_speed <= 0 { return none }
+
+  first = (distance - reach).ceil_div(closing_speed)
+  last = min((distance + reach) / closing_speed, longest_flight)
+  if first <= last { (first, last) } else { none }
+}
