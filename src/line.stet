@@ -3,7 +3,7 @@
 import arrays
 import random
 import ./meeting { Gap, Meeting, is_within_limits }
-import ./sling { Arm, Notch, Planet, Seat, Sling, tip }
+import ./sling { Arm, Cargo, Notch, Planet, Seat, Sling, tip }
 import ./space { Motion, Vector, full_turn, ticks_per_day }
 
 // A sling's position in the chain. Earth is 0.
@@ -11,16 +11,26 @@ pub const last_stop = 5
 pub type Stop = Int where 0 <= it <= last_stop
 
 // `pouch` is where the pouch is now, and `meeting` is the forecast from its release.
-pub data Flight { pouch: Motion, age: Size, meeting: Meeting? }
+pub data Flight { cargo: Cargo, pouch: Motion, age: Size, meeting: Meeting? }
 
 // A tug bringing back a card that was missed.
 pub data Tow { from: Vector, ticks_done: Size }
 pub const tow_ticks = 4 * ticks_per_day
 
-pub type Activity = aiming_card | flying(Flight) | towing(Tow) | delivered
+// One pouch moves at a time, so nothing can change a sling's spin while a pouch is on its way
+// there. A parcel is thrown by the next sling out, to the one that holds the card.
+pub type Activity =
+  | aiming_card
+  | aiming_parcel(Seat)
+  | flying(Flight)
+  | towing(Tow)
+  | reeling(Seat)  // A parcel that was caught is drawn in to the hub.
+  | delivered
+
+const ticks_to_reel_a_notch = 4
 
 // A miss has no gap if the pouch went wide.
-pub type Event = caught(Gap) | missed(Gap?)
+pub type Event = caught(Cargo, Gap) | missed(Cargo, Gap?)
 
 pub type Line {
   pub readonly slings: [Sling; 6],
@@ -29,9 +39,34 @@ pub type Line {
   pub readonly stop: Stop = 0,
   pub readonly card_seat: Seat = posting_seat,
   pub readonly activity: Activity = :aiming_card,
+  // For each sling, whether the next one out still has a parcel to throw to it.
+  pub readonly has_parcel: [Bool; 6] = full_mailbags,
 }
   claim (@activity is :delivered) == (@stop == last_stop)
+  claim if @activity is :aiming_parcel(_) { @has_parcel[@stop] }
 
+  // No arm holds two pouches. A parcel is on the card's sling only while it's reeled in.
+  claim if @activity is :reeling(seat) { seat.arm != @card_seat.arm }
+
+  // Spin never comes back for free. Only `tick` and its helpers can raise it, as its claims say.
+  claim every method except [tick, fly, try_catch] {
+    every stop in 0..6 { @slings[stop].spin <= (old @slings)[stop].spin }
+  }
+
+  // Each parcel winds once. Only a new card brings more of them.
+  claim every method except [post_card] {
+    every stop in 0..6 { @spin_in_prospect(stop) <= (old self).spin_in_prospect(stop) }
+  }
+
+// A sling's spin, plus what it would get from the parcels that are waiting or on their way to it.
+spec fn Line.spin_in_prospect(self, stop: Stop) -> Int {
+  winding = @slings[stop].planet.winding()
+  is_on_its_way = stop == @stop and @activity is :flying(flight) and flight.cargo is :parcel
+  waiting = if @has_parcel[stop] { winding } else { 0 }
+  @slings[stop].spin + waiting + if is_on_its_way { winding } else { 0 }
+}
+
+const full_mailbags = [true, true, true, true, true, false]
 const posting_seat = Seat { arm: :first, notch: 14 }
 
 // The seed chooses which way the slings point at the start.
@@ -41,19 +76,63 @@ pub fn Line.new(seed: Int) -> Line {
   Line { slings }
 }
 
-// Puts a new card on Earth's sling, in place of the last one.
+// Puts a new card on Earth's sling, in place of the last one, and fills the empty mailbags.
 pub fn Line.post_card(edit self) {
   claim @slings == old @slings and @now == old @now
 
   (@stop, @card_seat, @activity) = (0, posting_seat, :aiming_card)
+  @has_parcel = full_mailbags
+}
+
+// Loads the waiting parcel on the next sling out, or puts it back in its bag to aim the card again.
+pub fn Line.switch_pouch(edit self) {
+  if @activity is :aiming_parcel(_) {
+    @activity = :aiming_card
+  } else if @activity is :aiming_card and @has_parcel[@stop] {
+    @activity = :aiming_parcel(posting_seat)
+  }
+}
+
+// A pouch that's on an arm.
+pub data Rider { cargo: Cargo, stop: Stop, seat: Seat }
+
+pub fn Line.riders(self) -> List<Rider> {
+  claim every i in 0..result.size {
+    every j in 0..i {
+      result[i].stop != result[j].stop or result[i].seat.arm != result[j].seat.arm
+    }
+  }
+
+  card = Rider { cargo: :card, stop: @stop, seat: @card_seat }
+  match @activity {
+    :aiming_card | :delivered => [card]
+    :aiming_parcel(seat) => [card, Rider { cargo: :parcel, stop: @stop + 1, seat }]
+    :reeling(seat) => [card, Rider { cargo: :parcel, stop: @stop, seat }]
+    :flying(flight) if flight.cargo is :parcel => [card]
+    :flying(_) | :towing(_) => []
+  }
 }
 
 // The throw that the player is lining up.
-pub data Aim { thrower: Sling, seat: Seat, catcher: Sling, free_arms: List<Arm> }
+pub data Aim { cargo: Cargo, thrower: Sling, seat: Seat, catcher: Sling, free_arms: List<Arm> }
 
 pub fn Line.aim(self) -> Aim? {
-  if @activity is not :aiming_card { return none }
-  Aim { thrower: @slings[@stop], seat: @card_seat, catcher: @slings[@stop + 1], free_arms: Arm.all }
+  if @activity is :delivered { return none }
+  (inner, outer) = (@slings[@stop], @slings[@stop + 1])
+  match @activity {
+    :aiming_card => Aim {
+      cargo: :card,
+      thrower: inner,
+      seat: @card_seat,
+      catcher: outer,
+      free_arms: Arm.all,
+    }
+    :aiming_parcel(seat) => {
+      free_arms = Arm.all.filter(arm => arm != @card_seat.arm)
+      Aim { cargo: :parcel, thrower: outer, seat, catcher: inner, free_arms }
+    }
+    else => none
+  }
 }
 
 // Returns how the throw would go from this notch, if it were let go after this many ticks.
@@ -67,6 +146,7 @@ pub type Way = toward_hub | toward_tip
 // Moves the pouch by one notch, unless it's at that end of the arm.
 pub fn Line.slide(edit self, way: Way) {
   if @activity is :aiming_card { @card_seat = slid(@card_seat, way) }
+  if @activity is :aiming_parcel(seat) { @activity = :aiming_parcel(slid(seat, way)) }
 }
 
 fn slid(seat: Seat, way: Way) -> Seat {
@@ -86,10 +166,18 @@ pub fn Line.release(edit self) {
       and is_drained(old @slings[@stop], @slings[@stop])
   }
 
+  claim if old @activity is :aiming_parcel(seat) {
+    @activity is :flying(flight)
+      and flight.pouch == (old @slings)[@stop + 1].motion(seat)
+      and is_drained(old @slings[@stop + 1], @slings[@stop + 1])
+  }
+
   aim = @aim() else return
   forecast = aim.forecast(aim.seat.notch, 0)
-  pouch = @slings[@stop].throw(aim.seat)
-  @activity = :flying(Flight { pouch, age: 0, meeting: forecast })
+  thrower = if aim.cargo is :card { @stop } else { @stop + 1 }
+  pouch = @slings[thrower].throw(aim.cargo, aim.seat)
+  if aim.cargo is :parcel { @has_parcel[@stop] = false }
+  @activity = :flying(Flight { cargo: aim.cargo, pouch, age: 0, meeting: forecast })
 }
 
 spec fn is_drained(before: Sling, after: Sling) -> Bool {
@@ -113,6 +201,20 @@ pub fn Line.tick(edit self) -> Event? {
       and is_within_limits(was.pouch.after(1), @slings[@stop].motion(@card_seat))
   }
 
+  // A sling's spin changes here only if a parcel comes within the limits of its free tip.
+  claim every stop in 0..6 {
+    @slings[stop].spin == (old @slings)[stop].spin
+      or (stop == @stop and result is some(:caught(:parcel, _)))
+  }
+
+  claim if result is some(:caught(:parcel, _)) {
+    old @activity is :flying(was)
+      and was.cargo is :parcel
+      and @activity is :reeling(seat)
+      and seat.notch == tip
+      and is_within_limits(was.pouch.after(1), (old @slings)[@stop].after(1).motion(seat))
+  }
+
   @now += 1
   @slings = turned(@slings)
   match @activity {
@@ -122,7 +224,10 @@ pub fn Line.tick(edit self) -> Event? {
       @activity = :towing(Tow { ..tow, ticks_done: tow.ticks_done + 1 })
     }
     :towing(_) => @activity = :aiming_card
-    :aiming_card | :delivered => {}
+    :reeling(_) if @now % ticks_to_reel_a_notch != 0 => {}
+    :reeling(seat) if seat.notch > 1 => @activity = :reeling(slid(seat, :toward_hub))
+    :reeling(_) => @activity = :aiming_card
+    :aiming_card | :aiming_parcel(_) | :delivered => {}
   }
 
   none
@@ -138,18 +243,11 @@ fn turned(slings: [Sling; 6]) -> [Sling; 6] {
 // missing.
 pub fn Flight.lost_age(self) -> Size { (@meeting?.ticks else (2 * ticks_per_day)) + 60 }
 
-// The forecast only proposes the instant and the arm. The catch is judged by where they really are.
 fn Line.fly(edit self, flight: Flight) -> Event? {
-  require @stop < last_stop
+  require @activity is :flying(was) and was.cargo == flight.cargo
 
   if flight.meeting is some(planned) and planned.ticks == flight.age {
-    seat = Seat { arm: planned.arm, notch: tip }
-    gap = Gap.between(flight.pouch, @slings[@stop + 1].motion(seat))
-    if gap.allows_catch() {
-      (@stop, @card_seat) = (@stop + 1, seat)
-      @activity = if @stop == last_stop { :delivered } else { :aiming_card }
-      return :caught(gap)
-    }
+    if @try_catch(flight, planned.arm) is some(gap) { return :caught(flight.cargo, gap) }
   }
 
   if flight.age < flight.lost_age() {
@@ -157,6 +255,34 @@ fn Line.fly(edit self, flight: Flight) -> Event? {
     return none
   }
 
-  @activity = :towing(Tow { from: flight.pouch.position, ticks_done: 0 })
-  :missed(flight.meeting?.gap)
+  @activity = match flight.cargo {
+    :card => :towing(Tow { from: flight.pouch.position, ticks_done: 0 })
+    :parcel => :aiming_card
+  }
+
+  :missed(flight.cargo, flight.meeting?.gap)
+}
+
+// The forecast only proposes the instant and the arm. The catch is judged by where they really are.
+fn Line.try_catch(edit self, flight: Flight, arm: Arm) -> Gap? {
+  require @activity is :flying(was) and was.cargo == flight.cargo
+
+  catcher = if flight.cargo is :card { @stop + 1 } else { @stop }
+  is_taken = catcher == @stop and arm == @card_seat.arm
+  seat = Seat { arm, notch: tip }
+  gap = Gap.between(flight.pouch, @slings[catcher].motion(seat))
+  if is_taken or not gap.allows_catch() { return none }
+
+  match flight.cargo {
+    :card => {
+      (@stop, @card_seat) = (catcher, seat)
+      @activity = if @stop == last_stop { :delivered } else { :aiming_card }
+    }
+    :parcel => {
+      @slings[catcher].wind()
+      @activity = :reeling(seat)
+    }
+  }
+
+  gap
 }

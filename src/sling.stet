@@ -28,6 +28,7 @@ pub type Notch = Int where 1 <= it <= tip
 pub data Seat { arm: Arm, notch: Notch }
 
 pub type Sling { pub readonly planet: Planet, pub readonly angle: Angle, pub readonly spin: Spin }
+  claim @spin <= @planet.full_spin
 
 pub fn Sling.new(planet: Planet, angle: Angle) -> Sling {
   Sling { planet, angle, spin: planet.full_spin }
@@ -56,21 +57,42 @@ pub fn Sling.motion(self, seat: Seat) -> Motion {
   }
 }
 
+// A card is thrown outward, and a parcel of return mail inward.
+pub type Cargo = card | parcel
+
 // Lets go of the pouch on this seat, and returns its motion. The pouch takes spin with it.
-pub fn Sling.throw(edit self, seat: Seat) -> Motion {
+pub fn Sling.throw(edit self, cargo: Cargo, seat: Seat) -> Motion {
   claim result == (old self).motion(seat)
   claim @spin < old @spin or @spin == old @spin == 0
   claim @planet == old @planet and @angle == old @angle
 
   thrown = @motion(seat)
-  @spin -= (@spin * drain_per_mille(seat.notch)).ceil_div(1000)
+  @spin -= (@spin * @drain_per_mille(cargo, seat.notch)).ceil_div(1000)
   thrown
 }
 
-const card_drain_at_tip = 140
-
-// The share of its spin that a sling loses by a throw, in thousandths. Like angular momentum, it
+// The share of its spin that the sling loses by a throw, in thousandths. Like angular momentum, it
 // grows with the square of the distance from the hub.
-pub fn drain_per_mille(notch: Notch) -> Int {
-  (card_drain_at_tip * notch * notch).ceil_div(tip * tip)
+pub fn Sling.drain_per_mille(self, cargo: Cargo, notch: Notch) -> Int {
+  (drain_at_tip(cargo, @planet) * notch * notch).ceil_div(tip * tip)
+}
+
+// No mail comes in to wind Neptune's sling, so it's built far heavier than the rest.
+table drain_at_tip(cargo: Cargo, planet: Planet) -> Int {
+  :card   | _        => 140
+  :parcel | :neptune => 5
+  :parcel | _        => 30
+}
+
+// What a parcel gives the sling that catches it, as a percentage of full spin.
+pub const winding_percent = 35
+
+pub fn Planet.winding(self) -> Int { @full_spin * winding_percent / 100 }
+
+// Takes up a parcel's momentum, as far as full spin.
+pub fn Sling.wind(edit self) {
+  claim @spin == min(old @spin + @planet.winding(), @planet.full_spin)
+  claim @planet == old @planet and @angle == old @angle
+
+  @spin = min(@spin + @planet.winding(), @planet.full_spin)
 }

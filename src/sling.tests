@@ -22,7 +22,23 @@ test "a seat's velocity is the rate at which it's seen to move" (sling: Sling, s
 
 test "a throw leaves at the speed from before the drain, and costs more from farther out" {
   var from_tip = Sling.new(:mars, 0), from_halfway = Sling.new(:mars, 0)
-  expect from_tip.throw(first_tip).velocity == Vector { x: 16_920, y: 0 }
-  expect from_halfway.throw(Seat { arm: :first, notch: 10 }).velocity == Vector { x: 8460, y: 0 }
+  expect from_tip.throw(:card, first_tip).velocity == Vector { x: 16_920, y: 0 }
+  expect from_halfway.throw(:card, Seat { ..first_tip, notch: 10 }).velocity
+    == Vector { x: 8460, y: 0 }
   expect from_tip.spin == 16_168 and from_halfway.spin == 18_142
+}
+
+test "a parcel winds a sling by 35% of full spin, and never past it" {
+  var mars = Sling { planet: :mars, angle: 0, spin: 10_000 }
+  mars.wind()
+  expect mars.spin == 16_580
+  mars.wind()
+  expect mars.spin == 18_800
+}
+
+test "a parcel costs little to throw, and least from Neptune" {
+  var uranus = Sling.new(:uranus, 0), neptune = Sling.new(:neptune, 0)
+  _ = uranus.throw(:parcel, first_tip)
+  _ = neptune.throw(:parcel, first_tip)
+  expect uranus.spin == 11_931 and neptune.spin == 13_830
 }
