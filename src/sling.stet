@@ -1,5 +1,5 @@
 // A sling is a cable that spins clockwise about a fixed hub, which divides it into two arms.
-import ./space { Angle, Motion, Vector, full_turn, meters_per_km, radian }
+import ./space { Angle, Motion, Vector, full_turn, meters_per_km, radian, ticks_per_day }
 
 // Neighbors have arms of different lengths, so that they turn at different rates and every pass
 // finds the next tip somewhere new. Full spin falls off outward, which leaves room to slide the
@@ -55,6 +55,11 @@ pub fn Sling.motion(self, seat: Seat) -> Motion {
     position: @planet.hub().plus(offset),
     velocity: Vector { x: offset.y * @spin / radian, y: -offset.x * @spin / radian },
   }
+}
+
+// The speed of a notch, to the km a day below.
+pub fn Sling.km_per_day(self, notch: Notch) -> Int {
+  @spin * @planet.arm_km * notch * ticks_per_day / (tip * radian)
 }
 
 // A card is thrown outward, and a parcel of return mail inward.

@@ -1,0 +1,62 @@
+import ./line { Line }
+
+fn Timetable.follow(edit self, mail: Line) { @update(mail.aim(), mail.now) }
+
+// Plays the throw out on a copy of the line.
+fn is_caught(take mail: Line, notch: Notch) -> Bool {
+  for _ in 0..tip { mail.slide(:toward_hub) }
+  for _ in 1..notch { mail.slide(:toward_tip) }
+  mail.release()
+  loop {
+    if mail.tick() is some(event) { return event is :caught(_, _) }
+  }
+}
+
+test "a throw is caught exactly when the timetable says so" {
+  set_time_limit(120s)
+  var mail = Line.new(2), table_now = Timetable.new(), catches = 0
+  if each(Cargo.all) is :parcel { mail.switch_pouch() }
+  for _ in 0..20 * ticks_per_day {
+    table_now.follow(mail)
+    for notch in 1..=tip {
+      is_open = table_now.is_open(notch, mail.now)
+
+      // Playing out every throw is slow, so it's done around the windows and on a sample.
+      is_near = table_now.is_open(notch, mail.now + 2) or mail.now % 97 == 0
+      if is_open or is_near { expect is_open == is_caught(mail, notch) }
+      expect is_open == (mail.aim()?.forecast(notch, 0) is some(best) and best.gap.allows_catch())
+      if is_open { catches += 1 }
+    }
+
+    _ = mail.tick()
+  }
+
+  expect catches > 0
+}
+
+test "a timetable that's kept up agrees with a fresh one, whatever has happened" {
+  var mail = Line.new(2), kept = Timetable.new()
+  kept.follow(mail)
+  match each(0..4) {
+    0 => mail.switch_pouch()
+    1 => mail.post_card()
+    2 => mail.release()
+    else => mail.slide(:toward_tip)
+  }
+
+  for _ in 0..10 * ticks_per_day { _ = mail.tick() }
+  var fresh = Timetable.new()
+  kept.follow(mail)
+  fresh.follow(mail)
+  expect kept.windows == fresh.windows
+}
+
+test "windows that come together make one pass" {
+  windows = [
+    Window { notch: 17, first: 100, last: 106 },
+    Window { notch: 18, first: 102, last: 104 },
+    Window { notch: 15, first: 500, last: 506 },
+  ]
+
+  expect Timetable { windows }.passes().map(pass => pass.size) == [2, 1]
+}
