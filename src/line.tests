@@ -53,7 +53,7 @@ test "a missed card is towed back to its seat, and the spin stays lost" {
   expect line.activity is :towing(_)
   _ = line.tick()
   expect line.aim()?.seat == Seat { arm: :first, notch: 5 } and line.stop == 0
-  expect line.slings[0].spin == 15_459
+  expect line.slings[0].spin == 15_397
 }
 
 test "the pouch stops at either end of the arm" {

@@ -84,13 +84,13 @@ pub fn Sling.drain_per_mille(self, cargo: Cargo, notch: Notch) -> Int {
 
 // No mail comes in to wind Neptune's sling, so it's built far heavier than the rest.
 table drain_at_tip(cargo: Cargo, planet: Planet) -> Int {
-  :card   | _        => 140
+  :card   | _        => 200
   :parcel | :neptune => 5
   :parcel | _        => 30
 }
 
 // What a parcel gives the sling that catches it, as a percentage of full spin.
-pub const winding_percent = 35
+pub const winding_percent = 40
 
 pub fn Planet.winding(self) -> Int { @full_spin * winding_percent / 100 }
 

@@ -25,13 +25,13 @@ test "a throw leaves at the speed from before the drain, and costs more from far
   expect from_tip.throw(:card, first_tip).velocity == Vector { x: 16_920, y: 0 }
   expect from_halfway.throw(:card, Seat { ..first_tip, notch: 10 }).velocity
     == Vector { x: 8460, y: 0 }
-  expect from_tip.spin == 16_168 and from_halfway.spin == 18_142
+  expect from_tip.spin == 15_040 and from_halfway.spin == 17_860
 }
 
-test "a parcel winds a sling by 35% of full spin, and never past it" {
+test "a parcel winds a sling by 40% of full spin, and never past it" {
   var mars = Sling { planet: :mars, angle: 0, spin: 10_000 }
   mars.wind()
-  expect mars.spin == 16_580
+  expect mars.spin == 17_520
   mars.wind()
   expect mars.spin == 18_800
 }
