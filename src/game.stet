@@ -1,0 +1,106 @@
+// The post office: cards, their birthdays and their postmarks, on top of the mail line.
+import ./calendar { day_of }
+import ./line { Event, Line, Way }
+import ./meeting { Gap }
+import ./sling { Planet }
+
+// `gap` is that of the catch. A card is handed in at Earth, so that postmark has none.
+pub data Postmark { planet: Planet, day: Size, gap: Gap? }
+
+pub data Card {
+  number: Size,
+  birthday: Size,  // a day of the calendar
+  postmarks: List<Postmark>,
+  tows: Size = 0,
+  parcels_caught: Size = 0,
+}
+
+const recipients = [
+  "Grandma Thalassa",
+  "Uncle Proteus",
+  "little Despina",
+  "Aunt Larissa",
+  "Cousin Nereid",
+  "Captain Triton",
+  "Galatea next door",
+  "the twins Sao and Neso",
+]
+
+pub fn Card.recipient(self) -> Str { recipients[(@number - 1) % recipients.size] }
+
+pub data Delivery { card: Card, day: Size }
+
+// A card has to arrive before the birthday begins.
+pub fn Delivery.is_on_time(self) -> Bool { @day < @card.birthday }
+
+pub type Game {
+  pub readonly line: Line,
+  pub readonly card: Card,
+  pub readonly deliveries: List<Delivery> = [],
+  pub readonly streak: Size = 0,  // cards delivered on time since the last that wasn't
+}
+
+pub fn Game.new(seed: Int) -> Game { Game { line: Line.new(seed), card: new_card(1, 0, 0) } }
+
+// The longer the streak, the later people leave it to post their cards.
+fn days_allowed(streak: Size) -> Size { max(100 - 5 * streak, 75) }
+
+fn new_card(number: Size, today: Size, streak: Size) -> Card {
+  postmark = Postmark { planet: :earth, day: today, gap: none }
+  Card { number, birthday: today + days_allowed(streak), postmarks: [postmark] }
+}
+
+pub fn Game.today(self) -> Size { day_of(@line.now) }
+
+// Returns the card's delivery, once it has reached Neptune.
+pub fn Game.delivery(self) -> Delivery? {
+  if @line.activity is :delivered { @deliveries.last() } else { none }
+}
+
+// Starts the next card. If this one hasn't been delivered, it's returned to its sender.
+pub fn Game.post_next_card(edit self) {
+  claim @line.slings == old @line.slings
+  claim @deliveries == old @deliveries
+
+  if @line.activity is not :delivered { @streak = 0 }
+  @line.post_card()
+  @card = new_card(@card.number + 1, @today(), @streak)
+}
+
+pub fn Game.slide(edit self, way: Way) { @line.slide(way) }
+
+pub fn Game.switch_pouch(edit self) { @line.switch_pouch() }
+
+pub fn Game.release(edit self) { @line.release() }
+
+// Time stands still between a delivery and the next card.
+pub fn Game.tick(edit self) -> Event? {
+  claim if old @line.activity is :delivered { self == old self }
+
+  // Each delivery is recorded once, and changes no sling's spin.
+  claim if @line.activity is :delivered and old @line.activity is not :delivered {
+    @deliveries == old @deliveries + [Delivery { card: @card, day: @today() }]
+      and every stop in 0..6 { @line.slings[stop].spin == (old @line.slings)[stop].spin }
+  } else {
+    @deliveries == old @deliveries
+  }
+
+  if @line.activity is :delivered { return none }
+  event = try @line.tick()
+  match event {
+    :caught(:card, gap) => {
+      @card.postmarks.push(Postmark { planet: @line.slings[@line.stop].planet, day: @today(), gap })
+    }
+    :caught(:parcel, _) => @card.parcels_caught += 1
+    :missed(:card, _) => @card.tows += 1
+    :missed(:parcel, _) => {}
+  }
+
+  if @line.activity is :delivered {
+    delivery = Delivery { card: @card, day: @today() }
+    @streak = if delivery.is_on_time() { @streak + 1 } else { 0 }
+    @deliveries.push(delivery)
+  }
+
+  event
+}
