@@ -1,12 +1,105 @@
-// The state of a sitting at the game.
-import ./sling { Planet, Sling }
-
-pub type App { pub readonly slings: List<Sling> }
+// A sitting at the game: what the player asks for, and how fast time runs.
+import ./game { Game }
+import ./line { Way, last_stop }
+import ./space { ticks_per_day }
+import ./timetable { Timetable, horizon }
 
 pub const frame_time = 30ms
 
-pub fn App.new() -> App {
-  App { slings: Planet.all.map(planet => Sling.new(planet, 0)) }
+pub type Pace = running | paused | hurrying(until: Size)
+
+pub type Command = slide(Way) | release | switch_pouch | hurry | pause | step | next_card
+
+pub type App {
+  pub readonly game: Game,
+  pub readonly timetable: Timetable,
+  pub readonly pace: Pace = :running,
+  pub readonly focus: Int,   // the x that the camera looks at
+  tick_hundredths: Int = 0,  // the part of a tick that earlier frames have left over
 }
 
-pub fn App.next_frame(edit self) { @slings = @slings.map(turning => turning.after(3)) }
+pub fn App.new(seed: Int) -> App {
+  game = Game.new(seed)
+  var app = App { game, timetable: Timetable.new(), focus: middle_of_leg(game) }
+  app.update_timetable()
+  app
+}
+
+pub fn App.obey(edit self, command: Command) {
+  match command {
+    :slide(way) => @game.slide(way)
+    :switch_pouch => @game.switch_pouch()
+    :release => {
+      @game.release()
+      @pace = :running
+    }
+    :hurry => @pace = if @pace is :hurrying(_) {
+      :running
+    } else {
+      :hurrying(@game.line.now + horizon)
+    }
+    :pause => @pace = if @pace is :paused { :running } else { :paused }
+    :step => {
+      @pace = :paused
+      @tick()
+    }
+    :next_card => {
+      @game.post_next_card()
+      @pace = :running
+    }
+  }
+
+  @update_timetable()
+}
+
+pub fn App.next_frame(edit self) {
+  @tick_hundredths += @hundredths_per_frame()
+  for _ in 0..@tick_hundredths / 100 { @tick() }
+  @tick_hundredths %= 100
+  @update_timetable()
+
+  if @pace is :hurrying(until) and (@game.line.now >= until or @is_window_near()) {
+    @pace = :running
+  }
+
+  @focus += (middle_of_leg(@game) - @focus) / 6
+}
+
+fn App.tick(edit self) { _ = @game.tick() }
+
+fn App.update_timetable(edit self) { @timetable.update(@game.line.aim(), @game.line.now) }
+
+// A hurry ends early enough for the player to slide the pouch to the window.
+fn App.is_window_near(self) -> Bool {
+  @timetable.windows.first() is some(window) and window.first <= @game.line.now + 2 * ticks_per_day
+}
+
+// Paces are in hundredths of a tick for each frame. The usual one is a day each second.
+const usual_pace = 300
+const slowest_pace = 45
+
+fn App.hundredths_per_frame(self) -> Int {
+  if @pace is :paused { return 0 }
+  if @pace is :hurrying(_) { return 5 * usual_pace }
+
+  match @game.line.activity {
+    :aiming_card | :aiming_parcel(_) => @pace_before_window()
+    // Even the slowest flight is over in about three seconds.
+    :flying(flight) => max(usual_pace, flight.lost_age())
+    :towing(_) => 2 * usual_pace
+    :reeling(_) | :delivered => usual_pace
+  }
+}
+
+// A window lasts about a fifteenth of a day, so time slows down as one comes up at the pouch's
+// notch.
+fn App.pace_before_window(self) -> Int {
+  aim = @game.line.aim() else panic("a pouch is being aimed")
+  window = @timetable.next_at(aim.seat.notch) else return usual_pace
+  min(usual_pace, slowest_pace + 8 * max(window.first - @game.line.now, 0))
+}
+
+fn middle_of_leg(game: Game) -> Int {
+  inner = min(game.line.stop, last_stop - 1)
+  (game.line.slings[inner].planet.hub().x + game.line.slings[inner + 1].planet.hub().x) / 2
+}

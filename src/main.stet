@@ -10,7 +10,11 @@ import ./app { App }
 import ./view
 
 // Fling a birthday card to Neptune along a chain of spinning space tethers.
-data Options is cli.Cli {}
+data Options {
+  seed: Int?,  // start with the slings at the angles that this number picks
+}
+
+Options is cli.Cli { seed as "--seed N" }
 
 // How long the program has to finish after a signal such as SIGTERM.
 const time_to_stop = 5s
@@ -29,8 +33,8 @@ fn run_on_screen(edit app: App) -> ui.Ending {
 }
 
 fn main() -> u8 {
-  _ = cli.read<Options>("slingshot") catch e { return cli.report(e) }
-  var app = App.new()
+  options = cli.read<Options>("slingshot") catch e { return cli.report(e) }
+  var app = App.new(options.seed else Random.below(1 << 32))
   ending = run_on_screen(edit app) catch e {
     return io.report(1, "slingshot: can't use the terminal: {e}")
   }

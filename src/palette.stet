@@ -1,8 +1,9 @@
 // The colors of the game.
 import extra/tui { Style }
-import ./sling { Planet }
+import ./sling { Cargo, Planet }
 
 pub const faint = Style { color: :numbered(240) }
+pub const muted = Style { color: :numbered(246) }
 pub const good = Style { color: :numbered(83), bold: true }
 pub const bad = Style { color: :numbered(203), bold: true }
 
@@ -15,4 +16,15 @@ table planet_color(planet: Planet) -> u8 {
   :saturn  => 143
   :uranus  => 73
   :neptune => 69
+}
+
+// A pouch's mark differs in shape as well as color.
+pub table mark(cargo: Cargo) -> Str {
+  :card   => "◆"
+  :parcel => "■"
+}
+
+pub table of_cargo(cargo: Cargo) -> Style {
+  :card   => Style { color: :numbered(220), bold: true }
+  :parcel => Style { color: :numbered(213), bold: true }
 }

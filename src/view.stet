@@ -1,13 +1,31 @@
 // What the screen shows, and what each key does.
 import extra/term_ui as ui
 import ./app { App, frame_time }
+import ./palette
 import ./scene
-import ./sling { Planet }
 
 // This runs again after every key or timer, so it changes the state only inside a handler.
 pub fn show(edit state: App) {
-  ui.canvas((edit frame) => scene.draw(edit frame, state.slings, Planet.mars.hub().x / 2))
+  ui.canvas((edit frame) => scene.draw(edit frame, state.game.line, state.focus))
+  ui.label(key_line, style: palette.muted)
+
   if ui.every("frame", frame_time) { state.next_frame() }
-  if ui.is_pressed(:char('q'), help: "quit") { ui.quit() }
-  ui.key_help()
+  handle_keys(edit state)
+}
+
+const key_line = " ←→ slide  Space let go  Tab card/parcel  F hurry  P pause  Q quit"
+
+fn handle_keys(edit state: App) {
+  if ui.is_pressed(:left) or is_letter_pressed('a') { state.obey(:slide(:toward_hub)) }
+  if ui.is_pressed(:right) or is_letter_pressed('d') { state.obey(:slide(:toward_tip)) }
+  if ui.is_pressed(:char(' ')) { state.obey(:release) }
+  if ui.is_pressed(:tab) { state.obey(:switch_pouch) }
+  if is_letter_pressed('f') { state.obey(:hurry) }
+  if is_letter_pressed('p') { state.obey(:pause) }
+  if ui.is_pressed(:char('.')) { state.obey(:step) }
+  if is_letter_pressed('q') { ui.quit() }
+}
+
+fn is_letter_pressed(letter: Char) -> Bool {
+  ui.is_pressed(:char(letter)) or ui.is_pressed(:char(letter.upper_ascii()))
 }

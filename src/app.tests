@@ -1,0 +1,44 @@
+import ./timetable { Window }
+
+fn App.run_frames(edit self, count: Size) {
+  for _ in 0..count { @next_frame() }
+}
+
+// Slides the card to the first window that isn't narrow, and returns that window.
+fn App.line_up(edit self) -> Window {
+  window = @timetable.windows.first_where(found => not found.is_narrow()) else panic("no window")
+  while @game.line.card_seat.notch < window.notch { @obey(:slide(:toward_tip)) }
+  while @game.line.card_seat.notch > window.notch { @obey(:slide(:toward_hub)) }
+  window
+}
+
+test "a player who needs 300 ms to react still hits a window" {
+  var app = App.new(each(0..4))
+  window = app.line_up()
+  while app.game.line.now < window.first { app.next_frame() }
+  app.run_frames(10)
+  app.obey(:release)
+  app.run_frames(110)
+  expect app.game.line.stop == 1
+}
+
+test "time stands still in a pause, and a step is one tick" {
+  var app = App.new(1)
+  app.obey(:pause)
+  app.run_frames(10)
+  expect app.game.line.now == 0
+  app.obey(:step)
+  app.run_frames(10)
+  expect app.game.line.now == 1
+  app.obey(:pause)
+  app.run_frames(10)
+  expect app.game.line.now == 31
+}
+
+test "a hurry stops before the next window" {
+  var app = App.new(each(0..4))
+  window = app.timetable.windows[0]
+  app.obey(:hurry)
+  while app.pace is :hurrying(_) { app.next_frame() }
+  expect window.first - 200 <= app.game.line.now < window.first
+}
