@@ -5,6 +5,7 @@ import ./sling { Cargo, Planet }
 pub const faint = Style { color: :numbered(240) }
 pub const muted = Style { color: :numbered(246) }
 pub const good = Style { color: :numbered(83), bold: true }
+pub const wary = Style { color: :numbered(214) }
 pub const bad = Style { color: :numbered(203), bold: true }
 
 pub fn of_planet(planet: Planet) -> Style { Style { color: :numbered(planet_color(planet)) } }

@@ -109,7 +109,7 @@ fn draw_stars(edit frame: Frame, camera: Camera) {
   for row in 0..frame.rows {
     for column in 0..frame.columns {
       hash = (u32.wrap((column + drift) * 7919 + row * row * 104_729) *% 2_654_435_761) >> 12
-      if hash % 53 == 0 { frame.put(column, row, ".", palette.faint) }
+      if hash % 89 == 0 { frame.put(column, row, ".", palette.faint) }
     }
   }
 }

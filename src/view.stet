@@ -2,15 +2,34 @@
 import extra/term_ui as ui
 import ./app { App, frame_time }
 import ./palette
+import ./panel
 import ./scene
 
 // This runs again after every key or timer, so it changes the state only inside a handler.
 pub fn show(edit state: App) {
+  centered(() => ui.canvas(height: :fixed(panel.route_rows), (edit frame) => {
+    panel.draw_route(edit frame, state.game)
+  }))
+
   ui.canvas((edit frame) => scene.draw(edit frame, state.game.line, state.focus))
-  ui.label(key_line, style: palette.muted)
+  centered(() => {
+    ui.canvas(height: :fixed(panel.aiming_rows), (edit frame) => {
+      panel.draw_aiming(edit frame, state.game.line, state.timetable)
+    })
+
+    ui.label(key_line, style: palette.muted)
+  })
 
   if ui.every("frame", frame_time) { state.next_frame() }
   handle_keys(edit state)
+}
+
+fn centered(children: fn()) {
+  ui.row(height: :fit, () => {
+    ui.spacer()
+    ui.column(width: :fixed(panel.width), children: children)
+    ui.spacer()
+  })
 }
 
 const key_line = " ←→ slide  Space let go  Tab card/parcel  F hurry  P pause  Q quit"

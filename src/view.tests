@@ -30,7 +30,7 @@ fn Player.watch(edit self, frames: Size) -> Text {
 test "two slings are on the screen, and they turn" {
   var player = Player.new()
   start = player.screen()
-  expect start.count("●") == 2 and player.watch(1) != start
+  expect start.lines()[3..18].join("").count("●") == 2 and player.watch(1) != start
 }
 
 test "the arrows and letters slide the card, and Space lets it go" {
@@ -47,4 +47,32 @@ test "Tab loads the parcel, and puts it back" {
   expect player.state.game.line.activity is :aiming_parcel(_)
   _ = player.press("\t")
   expect player.state.game.line.activity is :aiming_card
+}
+
+test "the screen shows the birthday, each sling's spin, the throw's cost and the limits of a catch" {
+  var player = Player.new()
+  screen = player.screen()
+  expect screen.contains("Card 1 for Grandma Thalassa  birthday in 100 days")
+  expect screen.count("100%") == 6 and screen.contains("Earth ◆") and screen.contains("Mars ■")
+  expect screen.contains("1255 km/day -9.8% spin")
+  expect screen.contains("/ 250 km") and screen.contains("/ 400 km/day")
+  expect player.press(" ").contains(" 90%")
+}
+
+// Pauses, and steps to the middle of the next window. Returns the screen at that instant.
+fn Player.line_up(edit self) -> Text {
+  window = @state.timetable.windows.first() else panic("there's no window")
+  _ = @press("a".repeat(20) + "d".repeat(window.notch - 1))
+  while @state.game.line.now < (window.first + window.last) / 2 { @state.obey(:step) }
+  @screen()
+}
+
+test "the gauges show the gap that the catch then has" {
+  var player = Player.new()
+  screen = player.line_up()
+  expect screen.contains("NOW █")
+  _ = player.press(" ")
+  _ = player.watch(110)
+  gap = player.state.game.card.postmarks[1].gap else panic("a catch has a gap")
+  expect screen.contains(" {gap.km} / 250 km") and screen.contains(" {gap.km_per_day} / 400 km/day")
 }
