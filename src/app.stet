@@ -1,4 +1,6 @@
 // A sitting at the game: what the player asks for, and how fast time runs.
+import extra/tui { Run }
+import ./advice
 import ./game { Game }
 import ./line { Way, last_stop }
 import ./space { ticks_per_day }
@@ -14,8 +16,9 @@ pub type App {
   pub readonly game: Game,
   pub readonly timetable: Timetable,
   pub readonly pace: Pace = :running,
-  pub readonly focus: Int,   // the x that the camera looks at
-  tick_hundredths: Int = 0,  // the part of a tick that earlier frames have left over
+  pub readonly focus: Int,         // the x that the camera looks at
+  pub readonly news: Run? = none,  // the outcome of the last throw
+  tick_hundredths: Int = 0,        // the part of a tick that earlier frames have left over
 }
 
 pub fn App.new(seed: Int) -> App {
@@ -30,6 +33,7 @@ pub fn App.obey(edit self, command: Command) {
     :slide(way) => @game.slide(way)
     :switch_pouch => @game.switch_pouch()
     :release => {
+      if @game.line.aim() is not none { @news = none }
       @game.release()
       @pace = :running
     }
@@ -45,7 +49,7 @@ pub fn App.obey(edit self, command: Command) {
     }
     :next_card => {
       @game.post_next_card()
-      @pace = :running
+      (@pace, @news) = (:running, none)
     }
   }
 
@@ -65,7 +69,9 @@ pub fn App.next_frame(edit self) {
   @focus += (middle_of_leg(@game) - @focus) / 6
 }
 
-fn App.tick(edit self) { _ = @game.tick() }
+fn App.tick(edit self) {
+  if @game.tick() is some(event) { @news = advice.report(event, @game.line) }
+}
 
 fn App.update_timetable(edit self) { @timetable.update(@game.line.aim(), @game.line.now) }
 

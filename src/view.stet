@@ -1,5 +1,6 @@
 // What the screen shows, and what each key does.
 import extra/term_ui as ui
+import ./advice
 import ./app { App, frame_time }
 import ./palette
 import ./panel
@@ -17,7 +18,11 @@ pub fn show(edit state: App) {
       panel.draw_aiming(edit frame, state.game.line, state.timetable)
     })
 
-    ui.label(key_line, style: palette.muted)
+    ui.column(padding: (1, 0), () => {
+      if state.news is some(news) { ui.label(news.text, style: news.style) } else { ui.label("") }
+      ui.label(prompt(state))
+      ui.label(key_line, style: palette.muted)
+    })
   })
 
   if ui.every("frame", frame_time) { state.next_frame() }
@@ -32,7 +37,15 @@ fn centered(children: fn()) {
   })
 }
 
-const key_line = " ←→ slide  Space let go  Tab card/parcel  F hurry  P pause  Q quit"
+fn prompt(state: App) -> Text {
+  match state.pace {
+    :running => advice.next_move(state.game.line, state.timetable)
+    :paused => "Paused. P goes on, and . steps one tick. You can still slide and let go."
+    :hurrying(_) => "Hurrying to the next window. F stops."
+  }
+}
+
+const key_line = "←→ slide  Space let go  Tab card/parcel  F hurry  P pause  Q quit"
 
 fn handle_keys(edit state: App) {
   if ui.is_pressed(:left) or is_letter_pressed('a') { state.obey(:slide(:toward_hub)) }

@@ -30,7 +30,7 @@ fn Player.watch(edit self, frames: Size) -> Text {
 test "two slings are on the screen, and they turn" {
   var player = Player.new()
   start = player.screen()
-  expect start.lines()[3..18].join("").count("●") == 2 and player.watch(1) != start
+  expect start.lines()[3..16].join("").count("●") == 2 and player.watch(1) != start
 }
 
 test "the arrows and letters slide the card, and Space lets it go" {
@@ -72,7 +72,7 @@ test "the gauges show the gap that the catch then has" {
   screen = player.line_up()
   expect screen.contains("NOW █")
   _ = player.press(" ")
-  _ = player.watch(110)
+  expect player.watch(110).contains("Mars caught the card")
   gap = player.state.game.card.postmarks[1].gap else panic("a catch has a gap")
   expect screen.contains(" {gap.km} / 250 km") and screen.contains(" {gap.km_per_day} / 400 km/day")
 }

@@ -1,0 +1,91 @@
+// The two lines of words under the instruments: what has just happened, and what to do next.
+import extra/tui { Run }
+import ./line { Aim, Event, Line }
+import ./meeting { Gap, catch_km, catch_km_per_day }
+import ./palette
+import ./sling { tip }
+import ./timetable { Timetable }
+import ./trail
+
+// Describes an event, given the line as it is just afterward.
+pub fn report(event: Event, mail: Line) -> Run {
+  name = mail.slings[mail.stop].planet.title
+  match event {
+    :caught(:card, gap) => {
+      Run {
+        text: "{trail.stars(gap)} {name} caught the card, {readings(gap)}.",
+        style: palette.good,
+      }
+    }
+    :caught(:parcel, gap) => {
+      Run { text: "{name} caught the parcel, {readings(gap)}, and wound up.", style: palette.good }
+    }
+    :missed(cargo, gap) => Run {
+      text: "The {cargo.name} missed: {fault(gap)}.",
+      style: palette.bad,
+    }
+  }
+}
+
+fn readings(gap: Gap) -> Text { "{gap.km} km and {gap.km_per_day} km/day off" }
+
+fn fault(nearest: Gap?) -> Text {
+  gap = nearest else return "it never came near a tip"
+  var faults = List<Text>()
+  if gap.km > catch_km { faults.push("{gap.km - catch_km} km too far") }
+  if gap.km_per_day > catch_km_per_day {
+    faults.push("{gap.km_per_day - catch_km_per_day} km/day too much speed difference")
+  }
+
+  faults.join(", and ")
+}
+
+pub fn next_move(mail: Line, windows: Timetable) -> Text {
+  match mail.activity {
+    :aiming_card | :aiming_parcel(_) => {
+      while_aiming(mail.aim() else panic("a pouch is being aimed"), mail, windows)
+    }
+    :flying(flight) => "The {flight.cargo.name} is away..."
+    :towing(_) => "A tug is towing the card back. That takes days, and the spin is gone."
+    :reeling(_) => "Reeling the parcel in..."
+    :delivered => "Delivered!"
+  }
+}
+
+fn while_aiming(aim: Aim, mail: Line, windows: Timetable) -> Text {
+  passes = windows.passes()
+  first = windows.windows.first() else return without_window(aim, mail)
+  notch = aim.seat.notch
+  if windows.is_open(notch, mail.now) { return "Now! Press Space." }
+  if passes.first_items(2).any(pass => pass.any(window => window.notch == notch)) {
+    return "Lined up. Press Space when the green reaches the bar."
+  }
+
+  if aim.cargo is :card and is_tired(aim) and mail.has_parcel[mail.stop] {
+    return "Slide to a ▲, or press Tab to wind {aim.thrower.planet.title} with a parcel first."
+  }
+
+  arrow = if first.notch < notch { "←" } else { "→" }
+  "Slide the {aim.cargo.name} {arrow} to a ▲, to meet {aim.catcher.planet.title}'s tip."
+}
+
+fn is_tired(aim: Aim) -> Bool { aim.thrower.spin * 100 < 75 * aim.thrower.planet.full_spin }
+
+fn without_window(aim: Aim, mail: Line) -> Text {
+  is_too_slow = timetable.speed_surplus(aim, tip) < -catch_km_per_day
+  trouble = if is_too_slow {
+    "{aim.thrower.planet.title} is too slow for {aim.catcher.planet.title}'s tip."
+  } else {
+    "No window soon. F hurries time."
+  }
+
+  remedy = if aim.cargo is :parcel {
+    "Tab goes back to the card."
+  } else if mail.has_parcel[mail.stop] {
+    "Tab: wind it up with a parcel."
+  } else {
+    "R returns the card, and brings parcels."
+  }
+
+  "{trouble} {remedy}"
+}

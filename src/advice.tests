@@ -1,0 +1,36 @@
+fn advice_for(mail: Line) -> Text {
+  var windows = Timetable.new()
+  windows.update(mail.aim(), mail.now)
+  next_move(mail, windows)
+}
+
+fn Line.waste_throw(edit self) {
+  for _ in 0..tip { @slide(:toward_tip) }
+  while @aim()?.forecast(tip, 0) is not none { _ = @tick() }
+  @release()
+  while @aim() is none { _ = @tick() }
+}
+
+test "the advice leads to a window" {
+  var mail = Line.new(1)
+  expect advice_for(mail) == "Slide the card → to a ▲, to meet Mars's tip."
+  for _ in 0..2 { mail.slide(:toward_tip) }
+  expect advice_for(mail).starts_with("Lined up.")
+}
+
+test "a sling that's too slow points to its parcel, and then to a fresh start" {
+  var mail = Line.new(1)
+  for _ in 0..3 { mail.waste_throw() }
+  expect advice_for(mail) == "Earth is too slow for Mars's tip. Tab: wind it up with a parcel."
+  mail.switch_pouch()
+  mail.waste_throw()
+  mail.waste_throw()
+  expect advice_for(mail).ends_with("R returns the card, and brings parcels.")
+}
+
+test fault {
+  none                             => "it never came near a tip"
+  Gap { km: 260, km_per_day: 400 } => "10 km too far"
+  Gap { km: 250, km_per_day: 401 } => "1 km/day too much speed difference"
+  Gap { km: 251, km_per_day: 402 } => "1 km too far, and 2 km/day too much speed difference"
+}
