@@ -10,12 +10,25 @@ pub const frame_time = 30ms
 
 pub type Pace = running | paused | hurrying(until: Size)
 
-pub type Command = slide(Way) | release | switch_pouch | hurry | pause | step | next_card
+// Time stands still while a dialog is open.
+pub type Dialog = help | confirm_return
+
+pub type Command =
+  | slide(Way)
+  | release
+  | switch_pouch
+  | hurry
+  | pause
+  | step
+  | next_card
+  | open(Dialog)
+  | close_dialog
 
 pub type App {
   pub readonly game: Game,
   pub readonly timetable: Timetable,
   pub readonly pace: Pace = :running,
+  pub readonly dialog: Dialog? = :help,
   pub readonly focus: Int,         // the x that the camera looks at
   pub readonly news: Run? = none,  // the outcome of the last throw
   tick_hundredths: Int = 0,        // the part of a tick that earlier frames have left over
@@ -49,8 +62,10 @@ pub fn App.obey(edit self, command: Command) {
     }
     :next_card => {
       @game.post_next_card()
-      (@pace, @news) = (:running, none)
+      (@pace, @news, @dialog) = (:running, none, none)
     }
+    :open(dialog) => @dialog = dialog
+    :close_dialog => @dialog = none
   }
 
   @update_timetable()
@@ -85,7 +100,7 @@ const usual_pace = 300
 const slowest_pace = 45
 
 fn App.hundredths_per_frame(self) -> Int {
-  if @pace is :paused { return 0 }
+  if @pace is :paused or @dialog is not none { return 0 }
   if @pace is :hurrying(_) { return 5 * usual_pace }
 
   match @game.line.activity {

@@ -1,5 +1,11 @@
 import ./timetable { Window }
 
+fn started(seed: Int) -> App {
+  var app = App.new(seed)
+  app.obey(:close_dialog)
+  app
+}
+
 fn App.run_frames(edit self, count: Size) {
   for _ in 0..count { @next_frame() }
 }
@@ -13,7 +19,7 @@ fn App.line_up(edit self) -> Window {
 }
 
 test "a player who needs 300 ms to react still hits a window" {
-  var app = App.new(each(0..4))
+  var app = started(each(0..4))
   window = app.line_up()
   while app.game.line.now < window.first { app.next_frame() }
   app.run_frames(10)
@@ -23,7 +29,7 @@ test "a player who needs 300 ms to react still hits a window" {
 }
 
 test "time stands still in a pause, and a step is one tick" {
-  var app = App.new(1)
+  var app = started(1)
   app.obey(:pause)
   app.run_frames(10)
   expect app.game.line.now == 0
@@ -36,7 +42,7 @@ test "time stands still in a pause, and a step is one tick" {
 }
 
 test "a hurry stops before the next window" {
-  var app = App.new(each(0..4))
+  var app = started(each(0..4))
   window = app.timetable.windows[0]
   app.obey(:hurry)
   while app.pace is :hurrying(_) { app.next_frame() }

@@ -1,12 +1,13 @@
 // slingshot
 //
-// Runs the game on the terminal until the player quits.
+// Runs the game on the terminal until the player quits, and then prints the postmark trails.
 import cli
 import io
 import screen_io { ScreenIo }
 import terminal
 import extra/term_ui as ui
 import ./app { App }
+import ./trail
 import ./view
 
 // Fling a birthday card to Neptune along a chain of spinning space tethers.
@@ -38,6 +39,9 @@ fn main() -> u8 {
   ending = run_on_screen(edit app) catch e {
     return io.report(1, "slingshot: can't use the terminal: {e}")
   }
+
+  // The game's screen is gone by now, so these stay in the terminal's scrollback.
+  for delivery in app.game.deliveries { Console.print("{trail.text(delivery)}\n") }
 
   match ending {
     :quit => 0

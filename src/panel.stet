@@ -61,7 +61,6 @@ fn draw_calendar(edit frame: Frame, game: Game) {
 }
 
 pub fn draw_aiming(edit frame: Frame, mail: Line, windows: Timetable) {
-  var forecast: Gap? = none
   if mail.aim() is some(aim) {
     draw_arm(edit frame, aim)
     for at, pass in windows.passes().first_items(2) {
@@ -69,10 +68,13 @@ pub fn draw_aiming(edit frame: Frame, mail: Line, windows: Timetable) {
     }
 
     draw_timing(edit frame, windows, aim.seat.notch, mail.now)
-    forecast = aim.forecast(aim.seat.notch, 0)?.gap
+    draw_gauges(edit frame, aim.forecast(aim.seat.notch, 0)?.gap)
   }
 
-  if mail.activity is :flying(flight) { forecast = flight.meeting?.gap }
+  if mail.activity is :flying(flight) { draw_gauges(edit frame, flight.meeting?.gap) }
+}
+
+fn draw_gauges(edit frame: Frame, forecast: Gap?) {
   frame.put(1, 4, "At the tip", palette.muted)
   draw_gauge(edit frame, aid_column, "distance", forecast?.km, catch_km, "km")
   draw_gauge(edit frame, 41, "speed difference", forecast?.km_per_day, catch_km_per_day, "km/day")

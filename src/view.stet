@@ -2,9 +2,13 @@
 import extra/term_ui as ui
 import ./advice
 import ./app { App, frame_time }
+import ./game { Delivery }
+import ./meeting { catch_km, catch_km_per_day }
 import ./palette
 import ./panel
 import ./scene
+import ./sling { winding_percent }
+import ./trail
 
 // This runs again after every key or timer, so it changes the state only inside a handler.
 pub fn show(edit state: App) {
@@ -26,7 +30,15 @@ pub fn show(edit state: App) {
   })
 
   if ui.every("frame", frame_time) { state.next_frame() }
-  handle_keys(edit state)
+  match state.dialog {
+    some(:help) => help_dialog(edit state)
+    some(:confirm_return) => return_dialog(edit state)
+    none => if state.game.delivery() is some(delivery) {
+      trail_dialog(edit state, delivery)
+    } else {
+      handle_keys(edit state)
+    }
+  }
 }
 
 fn centered(children: fn()) {
@@ -45,7 +57,7 @@ fn prompt(state: App) -> Text {
   }
 }
 
-const key_line = "←→ slide  Space let go  Tab card/parcel  F hurry  P pause  Q quit"
+const key_line = "←→ slide  Space let go  Tab card/parcel  F hurry  P pause  ? help  Q quit"
 
 fn handle_keys(edit state: App) {
   if ui.is_pressed(:left) or is_letter_pressed('a') { state.obey(:slide(:toward_hub)) }
@@ -55,7 +67,59 @@ fn handle_keys(edit state: App) {
   if is_letter_pressed('f') { state.obey(:hurry) }
   if is_letter_pressed('p') { state.obey(:pause) }
   if ui.is_pressed(:char('.')) { state.obey(:step) }
+  if is_letter_pressed('r') { state.obey(:open(:confirm_return)) }
+  if ui.is_pressed(:char('?')) { state.obey(:open(:help)) }
   if is_letter_pressed('q') { ui.quit() }
+}
+
+// Draws a dialog, in which Q still quits.
+fn dialog(title: Str, keys: Str, children: fn()) {
+  ui.dialog(title, title, width: :fixed(panel.width - 4), children: () => {
+    children()
+    ui.label("")
+    ui.label(keys, style: palette.of_cargo(:card), align: :center)
+    if is_letter_pressed('q') { ui.quit() }
+  })
+}
+
+const help_text = """
+  Get the card ◆ to Neptune before the birthday, from sling to sling.
+
+  A pouch flies off with the velocity of its place on the arm. The next
+  tip catches it only within {catch_km} km, and {catch_km_per_day} km/day of its own velocity.
+  Slide it to a ▲, and let go when the aim turns green. Time slows down
+  as that comes up. A △ is a narrow window.
+
+  Every throw drains its sling, most of all from the tip, and the next
+  card finds it that way. To win back {winding_percent}%, throw the parcel ■ inward
+  from the next sling, to the arm that isn't holding the card.
+
+    ← → or A D  slide the pouch        F  hurry to the next window
+    Space       let go                 P  pause, and . steps one tick
+    Tab         aim card or parcel     R  return the card to its sender
+  """
+
+fn help_dialog(edit state: App) {
+  dialog("Slingshot Birthday Mail", "Enter plays. Q quits.", () => {
+    for row in help_text.lines() { ui.label(row) }
+    if ui.is_pressed(:enter) or ui.is_pressed(:escape) { state.obey(:close_dialog) }
+  })
+}
+
+fn return_dialog(edit state: App) {
+  dialog("Return to sender?", "Y returns it. N keeps it.", () => {
+    ui.text("{state.game.card.recipient()} will get no card, and your streak will end.")
+    ui.text("A new card and new parcels come in. The slings stay as they are.")
+    if is_letter_pressed('y') { state.obey(:next_card) }
+    if is_letter_pressed('n') or ui.is_pressed(:escape) { state.obey(:close_dialog) }
+  })
+}
+
+fn trail_dialog(edit state: App, delivery: Delivery) {
+  dialog("Delivered", "Enter posts the next card. Q quits.", () => {
+    for runs in trail.rows(delivery) { ui.styled_text(runs, wraps: false, align: :center) }
+    if ui.is_pressed(:enter) { state.obey(:next_card) }
+  })
 }
 
 fn is_letter_pressed(letter: Char) -> Bool {

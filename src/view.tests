@@ -4,7 +4,8 @@ type Player { state: App, session: ui.Session }
 
 fn Player.new(size: (Int, Int) = (80, 24)) -> Player {
   var player = Player { state: App.new(1), session: ui.Session.new(size) }
-  _ = player.screen()
+  expect player.screen().contains("Get the card ◆ to Neptune")
+  _ = player.press("\r")
   player
 }
 
@@ -61,7 +62,8 @@ test "the screen shows the birthday, each sling's spin, the throw's cost and the
 
 // Pauses, and steps to the middle of the next window. Returns the screen at that instant.
 fn Player.line_up(edit self) -> Text {
-  window = @state.timetable.windows.first() else panic("there's no window")
+  while @state.timetable.windows.is_empty() { @state.obey(:step) }
+  window = @state.timetable.windows[0]
   _ = @press("a".repeat(20) + "d".repeat(window.notch - 1))
   while @state.game.line.now < (window.first + window.last) / 2 { @state.obey(:step) }
   @screen()
@@ -75,4 +77,35 @@ test "the gauges show the gap that the catch then has" {
   expect player.watch(110).contains("Mars caught the card")
   gap = player.state.game.card.postmarks[1].gap else panic("a catch has a gap")
   expect screen.contains(" {gap.km} / 250 km") and screen.contains(" {gap.km_per_day} / 400 km/day")
+}
+
+test "a delivery shows its trail, and Enter posts the next card to the same slings" {
+  var player = Player.new()
+  for _ in 0..5 {
+    _ = player.line_up()
+    _ = player.press(" ")
+    while player.state.game.line.activity is :flying(_) { player.state.next_frame() }
+  }
+
+  slings = player.state.game.line.slings
+  screen = player.watch(10)
+  for row in trail.text(player.state.game.deliveries[0]).lines() { expect screen.contains(row) }
+  expect player.press(" r").contains("HAPPY BIRTHDAY!")
+  expect player.press("\r").contains("Card 2 for Uncle Proteus")
+  expect player.state.game.line.slings == slings
+}
+
+test "the help fits, and stops the clock" {
+  var player = Player.new()
+  screen = player.press("?")
+  for row in help_text.lines() { expect screen.contains(row) }
+  _ = player.watch(10)
+  expect player.state.game.line.now == 0
+}
+
+test "R asks before it returns the card" {
+  var player = Player.new()
+  expect player.press("r").contains("Return to sender?")
+  expect player.press("n").contains("Card 1")
+  expect player.press("ry").contains("Card 2")
 }
