@@ -98,3 +98,20 @@ test "the line runs down without return mail, and keeps going with it" {
   expect cards_on_time_of_eight(0) <= 5
   expect cards_on_time_of_eight(72) >= 6
 }
+
+test "a sling that has all but stopped can still be wound up" {
+  set_time_limit(120s)
+  var game = Game.new(1)
+  while game.line.slings[0].spin > Planet.earth.full_spin / 50 {
+    for _ in 0..tip { game.slide(:toward_tip) }
+    while game.line.aim()?.forecast(tip, 0) is some(best) and best.gap.allows_catch() {
+      game.wait(1)
+    }
+
+    game.release()
+    while game.line.aim() is none { _ = game.tick() }
+  }
+
+  game.switch_pouch()
+  expect game.hop() and game.line.slings[0].spin > Planet.earth.full_spin * 40 / 100
+}

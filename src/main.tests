@@ -2,6 +2,7 @@
 import sockets { FakeSignals }
 import system { FakeEnv, FakeLog, FakeStdin, FakeStdout }
 import unix { FakeTerminal }
+import ./app { Command }
 
 with Env = FakeEnv.new(),
   Log = FakeLog.new(),
@@ -34,4 +35,40 @@ test "the terminal is put back after SIGTERM" {
 test "it says so if there's no terminal" {
   Terminal.attached = false
   expect main() == 1 and Log.lines.any(line => line.contains("can't use the terminal"))
+}
+
+// Returns keys that deliver the first card of this seed. They step the clock, so they can all be
+// typed at once.
+fn keys_to_deliver(seed: Int) -> Text {
+  var rehearsal = App.new(seed), keys = "\r"
+  while rehearsal.game.delivery() is none {
+    (mail, window) = (rehearsal.game.line, rehearsal.timetable.windows.first())
+    (command, key): (Command, Str) = match window {
+      some(next) if next.notch > mail.card_seat.notch => (:slide(:toward_tip), "d")
+      some(next) if next.notch < mail.card_seat.notch => (:slide(:toward_hub), "a")
+      some(next) if next.first <= mail.now => (:release, " ")
+      else => (:step, ".")
+    }
+
+    rehearsal.obey(command)
+    keys.add(key)
+  }
+
+  keys
+}
+
+test "a delivery's trail is printed after the game, once the terminal is put back" {
+  run_as_written()
+  set_time_limit(120s)
+  Env.arguments = ["--seed", "1"]
+  Stdin.after(1s, keys_to_deliver(1) + "q")
+  expect main() == 0
+  (_, some(printed)) = Stdout.out.cut_bytes("\x1b[?1049l") else panic("the screen wasn't left")
+  expect printed.contains("Card 1, for Grandma Thalassa on Neptune\n")
+  expect printed.contains("│ NEPTUNE │") and printed.contains("HAPPY BIRTHDAY!")
+}
+
+test "a seed has to be a number" {
+  Env.arguments = ["--seed", "soon"]
+  expect main() == 2
 }

@@ -12,6 +12,18 @@ import ./trail
 
 // This runs again after every key or timer, so it changes the state only inside a handler.
 pub fn show(edit state: App) {
+  ui.with_size(children: (columns, rows) => {
+    if columns >= panel.width and rows >= fewest_rows { return show_game(edit state) }
+
+    // The frame timer isn't running here, so no days are lost.
+    ui.text("The game waits for a terminal of at least {panel.width} by {fewest_rows}. Q quits.")
+    if is_letter_pressed('q') { ui.quit() }
+  })
+}
+
+const fewest_rows = 20
+
+fn show_game(edit state: App) {
   centered(() => ui.canvas(height: :fixed(panel.route_rows), (edit frame) => {
     panel.draw_route(edit frame, state.game)
   }))

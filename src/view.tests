@@ -2,8 +2,8 @@
 
 type Player { state: App, session: ui.Session }
 
-fn Player.new(size: (Int, Int) = (80, 24)) -> Player {
-  var player = Player { state: App.new(1), session: ui.Session.new(size) }
+fn Player.new() -> Player {
+  var player = Player { state: App.new(1), session: ui.Session.new((80, 24)) }
   expect player.screen().contains("Get the card ◆ to Neptune")
   _ = player.press("\r")
   player
@@ -108,4 +108,34 @@ test "R asks before it returns the card" {
   expect player.press("r").contains("Return to sender?")
   expect player.press("n").contains("Card 1")
   expect player.press("ry").contains("Card 2")
+}
+
+test "the game waits while the terminal is too small" {
+  var player = Player.new()
+  player.session.resize(each((79, 24), (80, 19)))
+  _ = player.screen()  // A resize is drawn at once, before the next frame is due.
+  expect player.watch(10).contains("at least 80 by 20") and player.state.game.line.now == 0
+  player.session.resize((80, 20))
+  expect player.watch(10).contains("Card 1") and player.state.game.line.now > 0
+}
+
+type Choices = List<u8> where it.size <= 40
+
+test "no keys and no size of terminal bring the game down" (
+  choices: Choices,
+  columns: u8,
+  rows: u8,
+) {
+  set_time_limit(120s)
+  var player = Player.new()
+  player.session.resize((70 + columns % 60, 18 + rows % 30))
+  _ = player.screen()
+  for choice in choices {
+    events = player.session.active_events()
+    player.session.send_event(events[choice % events.size])
+    _ = player.watch(1)
+    for _ in 0..choice / 4 { player.state.next_frame() }
+  }
+
+  expect not player.screen().is_blank()
 }

@@ -28,7 +28,14 @@ fn main() {
   :started(child) = exec.start(program, options) else panic("it didn't start")
   terminal = Exec.stream(child, :input) else panic("it has no terminal")
   var screen = tui.Pane.new(80, 24, 0)
-  wait_for(terminal, edit screen, "quit")
+  wait_for(terminal, edit screen, "Enter plays")
+
+  // A throw from beside the hub is too slow for any tip, whichever way the slings point.
+  terminal.add("\raaaaaaaaaaaaa ".bytes)
+  wait_for(terminal, edit screen, "The card missed")
+  wait_for(terminal, edit screen, "Earth arm")
+  terminal.add("\t".bytes)
+  wait_for(terminal, edit screen, "Mars arm")
   terminal.add("q".bytes)
 
   // Read to the end, since it can't end while the terminal's buffer is full.
