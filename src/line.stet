@@ -1,6 +1,5 @@
 // The mail line: the chain of slings and the pouches on it. Everything that moves or changes a
 // sling is here. It knows nothing about the screen or about birthdays.
-import arrays
 import random
 import ./meeting { Gap, Meeting, is_within_limits }
 import ./sling { Arm, Cargo, Notch, Planet, Seat, Sling, tip }
@@ -236,7 +235,9 @@ pub fn Line.tick(edit self) -> Event? {
 fn turned(slings: [Sling; 6]) -> [Sling; 6] {
   claim every stop in 0..6 { result[stop] == slings[stop].after(1) }
 
-  arrays.map(slings, turning => turning.after(1))
+  var later = slings
+  for stop in 0..6 { later[stop] = slings[stop].after(1) }
+  later
 }
 
 // The age at which a pouch that wasn't caught is given up. It sails on a little, to be seen
