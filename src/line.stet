@@ -96,6 +96,10 @@ pub fn Line.switch_pouch(edit self) {
 pub data Rider { cargo: Cargo, stop: Stop, seat: Seat }
 
 pub fn Line.riders(self) -> List<Rider> {
+  // The card is on an arm unless it's flying or towed, and no two pouches share an arm.
+  claim result.any(rider => rider.cargo is :card)
+    != (@activity is :towing(_) or (@activity is :flying(flight) and flight.cargo is :card))
+
   claim every i in 0..result.size {
     every j in 0..i {
       result[i].stop != result[j].stop or result[i].seat.arm != result[j].seat.arm

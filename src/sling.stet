@@ -50,6 +50,10 @@ fn Sling.offset(self, seat: Seat) -> Vector {
 
 // A seat moves at right angles to its arm, at the spin times its distance from the hub.
 pub fn Sling.motion(self, seat: Seat) -> Motion {
+  // That holds for the position that's returned, to within the rounding to a meter a tick.
+  claim (result.velocity.x * radian - @spin * (result.position.y - @planet.hub().y)).abs() < radian
+  claim (result.velocity.y * radian + @spin * (result.position.x - @planet.hub().x)).abs() < radian
+
   offset = @offset(seat)
   Motion {
     position: @planet.hub().plus(offset),
