@@ -34,3 +34,31 @@ test fault {
   Gap { km: 250, km_per_day: 401 } => "1 km/day too much speed difference"
   Gap { km: 251, km_per_day: 402 } => "1 km too far, and 2 km/day too much speed difference"
 }
+
+test "a tired sling suggests its parcel, and the catch is reported" {
+  var mail = Line.new(1), windows = Timetable.new()
+  for _ in 0..2 { mail.waste_throw() }
+  for _ in 0..tip { mail.slide(:toward_hub) }
+  for _ in 0..2000 {
+    windows.update(mail.aim(), mail.now)
+    if not windows.windows.is_empty() { break }
+    _ = mail.tick()
+  }
+
+  expect next_move(mail, windows).contains("Tab")
+  mail.switch_pouch()
+  while not windows.is_open(14, mail.now) {
+    _ = mail.tick()
+    windows.update(mail.aim(), mail.now)
+  }
+
+  expect next_move(mail, windows) == "Now! Press Space."
+  mail.release()
+  while mail.activity is :flying(_) {
+    if mail.tick() is some(event) {
+      expect report(event, mail).text.starts_with("Earth caught the parcel")
+    }
+  }
+
+  expect next_move(mail, windows) == "Reeling the parcel in..."
+}

@@ -41,6 +41,7 @@ pub type Line {
   // For each sling, whether the next one out still has a parcel to throw to it.
   pub readonly has_parcel: [Bool; 6] = full_mailbags,
 }
+  claim every stop in 0..6 { Int(@slings[stop].planet) == stop }
   claim (@activity is :delivered) == (@stop == last_stop)
   claim if @activity is :aiming_parcel(_) { @has_parcel[@stop] }
 

@@ -139,3 +139,11 @@ test "no keys and no size of terminal bring the game down" (
 
   expect not player.screen().is_blank()
 }
+
+test "the calendar counts down to the birthday" {
+  var player = Player.new()
+  while player.state.game.today() < 99 { player.state.next_frame() }
+  expect player.screen().contains("birthday in 1 day ")
+  while player.state.game.today() < 100 { player.state.next_frame() }
+  expect player.screen().contains("missed the birthday") and player.screen().contains("Apr 11")
+}
