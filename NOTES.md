@@ -15,3 +15,25 @@
 4. No arm ever holds two pouches.
 5. Every throw slows its sling, and spin comes back only by catching a parcel, once for each parcel.
 6. Each delivery prints its postmark trail, and the next card finds the slings just as I left them.
+
+## Other rules
+- Space is flat, with no gravity, and the hubs don't move. Sizes are a toy's, not the solar system's.
+- A sling has two opposite arms of 20 notches each. Only a tip catches, and only an empty arm's.
+- Sliding takes no time and no spin. Catching the card gives no spin either.
+- A throw from the tip costs 20% of the sling's spin for a card, and 3% for a parcel. The cost falls
+  with the square of the distance from the hub.
+- Nothing winds Neptune's sling. It's heavy, and loses at most 0.5% for each parcel.
+- A parcel gives 40% of full spin, but never winds a sling past full.
+- Each sling beyond Earth has one parcel for each card, for the next sling in. It can be thrown only
+  while that sling holds the card. One that misses is gone, and unused ones don't pile up.
+- One pouch flies at a time. It's caught at the gentlest instant of its approach.
+- A pouch that would take over 30 days to reach a tip is a miss. So two neighbors that have both been
+  worn almost to a stop can't be revived, and the player has to start the game again.
+- A missed card is towed back to its seat, which takes four days.
+- A card has 100 days, less 5 for each card in the streak, and at least 75. It's on time only if it
+  arrives before the birthday. A late card can still be delivered, but ends the streak, as does
+  returning a card to its sender. There's no last card.
+- A postmark has three stars if both readings were within half of their limits, and two if they were
+  within three quarters.
+- Time stands still in a pause, in a dialog, after a delivery and while the terminal is too small.
+  Letting go ends a pause.
