@@ -33,6 +33,7 @@ pub type App {
   pub readonly news: Run? = none,  // the outcome of the last throw
   tick_hundredths: Int = 0,        // the part of a tick that earlier frames have left over
 }
+  claim every method { @game.line.has_paid_for_spin_since(old @game.line) }
 
 pub fn App.new(seed: Int) -> App {
   game = Game.new(seed)
@@ -42,6 +43,14 @@ pub fn App.new(seed: Int) -> App {
 }
 
 pub fn App.obey(edit self, command: Command) {
+  // Only a new card brings more parcels.
+  claim if command is not :next_card { @game.line.has_no_new_parcels_since(old @game.line) }
+
+  // Only a throw or a step does anything to the slings. So the next card finds them as they were.
+  claim if command is not :release | :step {
+    @game.line.slings == old @game.line.slings and @game.line.now == old @game.line.now
+  }
+
   match command {
     :slide(way) => @game.slide(way)
     :switch_pouch => @game.switch_pouch()
@@ -72,6 +81,8 @@ pub fn App.obey(edit self, command: Command) {
 }
 
 pub fn App.next_frame(edit self) {
+  claim @game.line.has_no_new_parcels_since(old @game.line)
+
   @tick_hundredths += @hundredths_per_frame()
   for _ in 0..@tick_hundredths / 100 { @tick() }
   @tick_hundredths %= 100

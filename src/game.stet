@@ -39,6 +39,10 @@ pub type Game {
   pub readonly deliveries: List<Delivery> = [],
   pub readonly streak: Size = 0,  // cards delivered on time since the last that wasn't
 }
+  claim every method { @line.has_paid_for_spin_since(old @line) }
+
+  // Only a new card brings more parcels.
+  claim every method except [post_next_card] { @line.has_no_new_parcels_since(old @line) }
 
 pub fn Game.new(seed: Int) -> Game { Game { line: Line.new(seed), card: new_card(1, 0, 0) } }
 

@@ -40,6 +40,8 @@ pub type Line {
   pub readonly activity: Activity = :aiming_card,
   // For each sling, whether the next one out still has a parcel to throw to it.
   pub readonly has_parcel: [Bool; 6] = full_mailbags,
+  // For each sling, the number of parcels that it has ever caught. Only claims read this.
+  parcels_caught: [Size; 6] = [0; 6],
 }
   claim every stop in 0..6 { Int(@slings[stop].planet) == stop }
   claim (@activity is :delivered) == (@stop == last_stop)
@@ -49,14 +51,29 @@ pub type Line {
   claim if @activity is :reeling(seat) { seat.arm != @card_seat.arm }
 
   // Spin never comes back for free. Only `tick` and its helpers can raise it, as its claims say.
+  claim every method { @has_paid_for_spin_since(old self) }
   claim every method except [tick, fly, try_catch] {
-    every stop in 0..6 { @slings[stop].spin <= (old @slings)[stop].spin }
+    @parcels_caught == old @parcels_caught
+      and every stop in 0..6 { @slings[stop].spin <= (old @slings)[stop].spin }
   }
 
   // Each parcel winds once. Only a new card brings more of them.
-  claim every method except [post_card] {
-    every stop in 0..6 { @spin_in_prospect(stop) <= (old self).spin_in_prospect(stop) }
+  claim every method except [post_card] { @has_no_new_parcels_since(old self) }
+
+// No sling has gained more spin than the parcels that it has caught since then can give. This holds
+// over any stretch of play, so the game, the app and the view each claim it too.
+pub spec fn Line.has_paid_for_spin_since(self, before: Line) -> Bool {
+  every stop in 0..6 {
+    parcels = @parcels_caught[stop] - before.parcels_caught[stop]
+    gain = @slings[stop].spin - before.slings[stop].spin
+    parcels >= 0 and gain <= parcels * @slings[stop].planet.winding()
   }
+}
+
+// No sling can look forward to more spin than it could then.
+pub spec fn Line.has_no_new_parcels_since(self, before: Line) -> Bool {
+  every stop in 0..6 { @spin_in_prospect(stop) <= before.spin_in_prospect(stop) }
+}
 
 // A sling's spin, plus what it would get from the parcels that are waiting or on their way to it.
 spec fn Line.spin_in_prospect(self, stop: Stop) -> Int {
@@ -207,8 +224,12 @@ pub fn Line.tick(edit self) -> Event? {
 
   // A sling's spin changes here only if a parcel comes within the limits of its free tip.
   claim every stop in 0..6 {
-    @slings[stop].spin == (old @slings)[stop].spin
-      or (stop == @stop and result is some(:caught(:parcel, _)))
+    if stop == @stop and result is some(:caught(:parcel, _)) {
+      @parcels_caught[stop] == (old @parcels_caught)[stop] + 1
+    } else {
+      @parcels_caught[stop] == (old @parcels_caught)[stop]
+        and @slings[stop].spin == (old @slings)[stop].spin
+    }
   }
 
   claim if result is some(:caught(:parcel, _)) {
@@ -286,6 +307,7 @@ fn Line.try_catch(edit self, flight: Flight, arm: Arm) -> Gap? {
     }
     :parcel => {
       @slings[catcher].wind()
+      @parcels_caught[catcher] += 1
       @activity = :reeling(seat)
     }
   }

@@ -110,6 +110,16 @@ test "R asks before it returns the card" {
   expect player.press("ry").contains("Card 2")
 }
 
+test "returning a card keeps the lost spin, the date and the angles, whatever the card is doing" {
+  var player = Player.new()
+  _ = player.press("dddddd ")
+  for _ in 0..each(0, 300, 2000) { player.state.obey(:step) }
+  left = copy player.state.game.line
+  screen = player.press("ry")
+  expect screen.contains("Card 2") and screen.contains(" 80%") and screen.count("100%") == 5
+  expect player.state.game.line.slings == left.slings and player.state.game.line.now == left.now
+}
+
 test "the game waits while the terminal is too small" {
   var player = Player.new()
   player.session.resize(each((79, 24), (80, 19)))
