@@ -33,6 +33,7 @@ pub type App {
   pub readonly news: Run? = none,  // the outcome of the last throw
   tick_hundredths: Int = 0,        // the part of a tick that earlier frames have left over
 }
+  claim 0 <= @tick_hundredths < 100
   claim every method { @game.line.has_paid_for_spin_since(old @game.line) }
 
 pub fn App.new(seed: Int) -> App {
@@ -83,9 +84,16 @@ pub fn App.obey(edit self, command: Command) {
 pub fn App.next_frame(edit self) {
   claim @game.line.has_no_new_parcels_since(old @game.line)
 
-  @tick_hundredths += @hundredths_per_frame()
-  for _ in 0..@tick_hundredths / 100 { @tick() }
-  @tick_hundredths %= 100
+  // Time stands still in a pause, in any dialog and after a delivery.
+  claim if old @pace is :paused
+      or old @dialog is not none
+      or old @game.line.activity is :delivered {
+    @game == old @game
+  }
+
+  hundredths = @tick_hundredths + @hundredths_per_frame()
+  @tick_hundredths = hundredths % 100
+  for _ in 0..hundredths / 100 { @tick() }
   @update_timetable()
 
   if @pace is :hurrying(until) and (@game.line.now >= until or @is_window_near()) {

@@ -48,3 +48,11 @@ test "a hurry stops before the next window" {
   while app.pace is :hurrying(_) { app.next_frame() }
   expect window.first - 200 <= app.game.line.now < window.first
 }
+
+test "letting go ends a pause" {
+  var app = started(1)
+  app.obey(:pause)
+  app.obey(:release)
+  app.run_frames(1)
+  expect app.pace is :running and app.game.line.now > 0
+}

@@ -103,6 +103,39 @@ test "the help fits, and stops the clock" {
   expect player.state.game.line.now == 0
 }
 
+test "neither time nor the game's keys change anything in a dialog, and play goes on after it" {
+  (opens, closes) = each(("?", "\r"), ("?", "\x1b"), ("r", "n"), ("R", "\x1b"))
+  var player = Player.new()
+  _ = player.press(each("", "f", " "))  // While aiming, hurrying or flying.
+  _ = player.press(opens)
+  before = copy player.state.game
+  for key in ["", ".", " ", "a", "d", "\t", "f", "p"] {
+    _ = player.press(key)
+    _ = player.watch(2)
+    expect player.state.game == before
+  }
+
+  _ = player.press(closes)
+  expect player.state.game == before
+  _ = player.watch(1)
+  expect player.state.game.line.now > before.line.now
+}
+
+test "P stops the clock, a dot steps it, and F hurries it until it's pressed again" {
+  var player = Player.new()
+  _ = player.press("p")
+  expect player.watch(10).contains("Paused.") and player.state.game.line.now == 0
+  _ = player.press("..")
+  expect player.watch(10).contains("Paused.") and player.state.game.line.now == 2
+
+  // A hurry ends when a window is near, so this one starts after the first has passed.
+  while player.state.game.line.now < 200 { player.state.obey(:step) }
+  _ = player.press("f")
+  expect player.watch(1).contains("Hurrying") and player.state.game.line.now == 215
+  _ = player.press("f")
+  expect not player.watch(1).contains("Hurrying") and player.state.game.line.now == 218
+}
+
 test "R asks before it returns the card" {
   var player = Player.new()
   expect player.press("r").contains("Return to sender?")
