@@ -39,6 +39,7 @@ pub type Game {
   pub readonly deliveries: List<Delivery> = [],
   pub readonly streak: Size = 0,  // cards delivered on time since the last that wasn't
 }
+  claim @line.is_on_course()
   claim every method { @line.has_paid_for_spin_since(old @line) }
 
   // Only a new card brings more parcels.

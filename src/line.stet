@@ -50,6 +50,11 @@ pub type Line {
   // No arm holds two pouches. A parcel is on the card's sling only while it's reeled in.
   claim if @activity is :reeling(seat) { seat.arm != @card_seat.arm }
 
+  // Nothing spoils a forecast. The two helpers are called while a tick is half done.
+  claim every method except [fly, try_catch] {
+    if (old self).is_on_course() { @is_on_course() }
+  }
+
   // Spin never comes back for free. Only `tick` and its helpers can raise it, as its claims say.
   claim every method { @has_paid_for_spin_since(old self) }
   claim every method except [tick, fly, try_catch] {
@@ -59,6 +64,18 @@ pub type Line {
 
   // Each parcel winds once. Only a new card brings more of them.
   claim every method except [post_card] { @has_no_new_parcels_since(old self) }
+
+// A pouch in flight will meet a free tip with just the gap that was forecast. It's still flying
+// after that instant only if the forecast was a miss.
+pub spec fn Line.is_on_course(self) -> Bool {
+  :flying(flight) = @activity else return true
+  best = flight.meeting else return true
+  if flight.age >= best.ticks { return not best.gap.allows_catch() }
+
+  catcher = @slings[if flight.cargo is :card { @stop + 1 } else { @stop }]
+  (flight.cargo is :card or best.arm != @card_seat.arm)
+    and best.is_due(best.ticks - flight.age, flight.pouch, catcher)
+}
 
 // No sling has gained more spin than the parcels that it has caught since then can give. This holds
 // over any stretch of play, so the game, the app and the view each claim it too.
@@ -181,6 +198,14 @@ fn slid(seat: Seat, way: Way) -> Seat {
 
 // Lets go of the pouch that's being aimed, if there is one.
 pub fn Line.release(edit self) {
+  // The flight takes with it the forecast that was showing.
+  claim if (old self).aim() is some(aim) {
+    @activity is :flying(flight)
+      and flight.cargo == aim.cargo
+      and flight.age == 0
+      and flight.meeting == aim.forecast(aim.seat.notch, 0)
+  }
+
   claim if old @activity is :aiming_card {
     @activity is :flying(flight)
       and flight.pouch == (old @slings)[@stop].motion(old @card_seat)
@@ -214,11 +239,28 @@ pub fn Line.tick(edit self) -> Event? {
       and flight.pouch.position.y == was.pouch.position.y + was.pouch.velocity.y
   }
 
+  // A pouch is caught exactly if that was forecast, at the instant and with the gap that were.
+  claim if (old self).is_on_course() and old @activity is :flying(was) {
+    if was.meeting is some(best) and best.gap.allows_catch() {
+      if was.age + 1 == best.ticks {
+        result == :caught(was.cargo, best.gap)
+      } else {
+        result is none
+          and @activity is :flying(flight)
+          and (flight.cargo, flight.age, flight.meeting) == (was.cargo, was.age + 1, was.meeting)
+      }
+    } else {
+      result is not some(:caught(_, _))
+    }
+  }
+
   // The card moves on only by coming within the limits of the tip that then holds it.
+  claim (@stop != old @stop) == (result is some(:caught(:card, _)))
   claim if @stop != old @stop {
     @stop == old @stop + 1
       and @card_seat.notch == tip
       and old @activity is :flying(was)
+      and was.cargo is :card
       and is_within_limits(was.pouch.after(1), @slings[@stop].motion(@card_seat))
   }
 

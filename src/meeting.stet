@@ -47,12 +47,26 @@ pub fn Gap.strain(self) -> Int {
 // An instant of a flight, counted from its release, and the gap to one tip at that instant.
 pub data Meeting { ticks: Size, arm: Arm, gap: Gap }
 
+// Once the pouch and the catcher have both moved on by `ticks`, they have this meeting's gap.
+pub spec fn Meeting.is_due(self, ticks: Int, pouch: Motion, catcher: Sling) -> Bool {
+  every pouch_then: Motion, catcher_then: Sling {
+    if pouch_then.is_after(pouch, ticks) and catcher_then.is_after(catcher, ticks) {
+      @gap == Gap.between(pouch_then, catcher_then.motion(Seat { arm: @arm, notch: tip }))
+    }
+  }
+}
+
 // A flight that stays this far outside a tip's circle isn't even a near miss.
 const near_miss_km = 2 * catch_km
 
 // Returns the instant at which a pouch that's let go now comes closest to being caught by one of
 // these arms, or none if it goes wide.
 pub fn best_meeting(pouch: Motion, catcher: Sling, arms: [Arm]) -> Meeting? {
+  // The gap is the one that there will really be at that instant.
+  claim if result is some(best) {
+    best.ticks > 0 and arms.has(best.arm) and best.is_due(best.ticks, pouch, catcher)
+  }
+
   reach = (catcher.planet.arm_km + near_miss_km) * meters_per_km
   (first, last) = try ticks_abreast(pouch, catcher.planet.hub().x, reach)
   (entry_y, exit_y) = (pouch.after(first).position.y, pouch.after(last).position.y)
@@ -70,14 +84,14 @@ pub fn best_meeting(pouch: Motion, catcher: Sling, arms: [Arm]) -> Meeting? {
   best
 }
 
-// Returns the first and last ticks at which a pouch is within `reach` of `x`. It starts farther
-// away than that, since neighboring slings don't overlap.
+// Returns the first and last ticks at which a pouch is within `reach` of `x`. A pouch can't be
+// caught in the tick that it's let go.
 fn ticks_abreast(pouch: Motion, x: Int, reach: Int) -> (Size, Size)? {
   distance = (x - pouch.position.x).abs()
   closing_speed = pouch.velocity.x * (x - pouch.position.x).sign()
   if closing_speed <= 0 { return none }
 
-  first = (distance - reach).ceil_div(closing_speed)
+  first = max((distance - reach).ceil_div(closing_speed), 1)
   last = min((distance + reach) / closing_speed, longest_flight)
   if first <= last { (first, last) } else { none }
 }

@@ -36,7 +36,16 @@ pub fn Sling.new(planet: Planet, angle: Angle) -> Sling {
 
 // Returns the sling as it will be after this many ticks, if nothing is thrown or caught.
 pub fn Sling.after(self, ticks: Size) -> Sling {
+  claim result.is_after(self, ticks)
+
   Sling { ..self, angle: (@angle + @spin * ticks) % full_turn }
+}
+
+// This is `start`, once it has turned at its spin for this many ticks.
+pub spec fn Sling.is_after(self, start: Sling, ticks: Int) -> Bool {
+  @planet == start.planet
+    and @spin == start.spin
+    and @angle == (start.angle + start.spin * ticks) % full_turn
 }
 
 // Returns where a seat is, as seen from the hub.

@@ -34,7 +34,16 @@ pub fn Vector.km_per_day(self) -> Int { (@length() * ticks_per_day).ceil_div(met
 pub data Motion { position: Vector, velocity: Vector }
 
 pub fn Motion.after(self, ticks: Size) -> Motion {
+  claim result.is_after(self, ticks)
+
   Motion { position: @position.plus(@velocity.times(ticks)), velocity: @velocity }
+}
+
+// This is `start`, once it has flown straight for this many ticks.
+pub spec fn Motion.is_after(self, start: Motion, ticks: Int) -> Bool {
+  @velocity == start.velocity
+    and @position.x == start.position.x + start.velocity.x * ticks
+    and @position.y == start.position.y + start.velocity.y * ticks
 }
 
 // Angles are in millionths of a radian, clockwise from straight up.
