@@ -36,7 +36,16 @@ pub type App {
   claim 0 <= @tick_hundredths < 100
   claim every method { @game.line.has_paid_for_spin_since(old @game.line) }
 
+  // The windows on the screen are never out of date. Each caller of `tick` updates them afterward.
+  claim every method except [tick] { @has_true_timetable() }
+
+spec fn App.has_true_timetable(self) -> Bool {
+  @timetable.is_true_of(@game.line.aim(), @game.line.now)
+}
+
 pub fn App.new(seed: Int) -> App {
+  claim result.has_true_timetable()
+
   game = Game.new(seed)
   var app = App { game, timetable: Timetable.new(), focus: middle_of_leg(game) }
   app.update_timetable()

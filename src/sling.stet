@@ -48,6 +48,12 @@ pub spec fn Sling.is_after(self, start: Sling, ticks: Int) -> Bool {
     and @angle == (start.angle + start.spin * ticks) % full_turn
 }
 
+pub proof fn turns_add_up(start: Sling, first: Size, second: Size, both: Size) {
+  require both == first + second
+
+  claim start.after(first).after(second) == start.after(both)
+}
+
 // Returns where a seat is, as seen from the hub.
 fn Sling.offset(self, seat: Seat) -> Vector {
   along_first = space.pointing(@angle, @planet.arm_km * meters_per_km * seat.notch / tip)

@@ -1,4 +1,5 @@
 import ./line { Line }
+import ./sling { Cargo }
 
 fn Timetable.follow(edit self, mail: Line) { @update(mail.aim(), mail.now) }
 
@@ -37,10 +38,11 @@ test "a throw is caught exactly when the timetable says so" {
 test "a timetable that's kept up agrees with a fresh one, whatever has happened" {
   var mail = Line.new(2), kept = Timetable.new()
   kept.follow(mail)
-  match each(0..4) {
+  match each(0..5) {
     0 => mail.switch_pouch()
     1 => mail.post_card()
     2 => mail.release()
+    3 => mail = Line.new(3)  // The same spins, at other angles.
     else => mail.slide(:toward_tip)
   }
 
