@@ -127,6 +127,11 @@ table timing_block(is_left_open: Bool, is_right_open: Bool) -> Str {
 
 // There's no reading while the aim is wide of the next sling.
 fn draw_gauge(edit frame: Frame, column: Int, name: Str, reading: Int?, limit: Int, unit: Str) {
+  // Only a reading that's within its limit is green.
+  claim before Frame.append(_, _, style, _) {
+    if style == palette.good { reading is some(shown) and shown <= limit }
+  }
+
   frame.put(column, 4, "{name} ", palette.muted)
   if reading is some(value) {
     frame.append("{value}".pad_start(4), if value <= limit { palette.good } else { palette.bad })

@@ -75,6 +75,12 @@ fn pouches(mail: Line) -> List<(Cargo, Vector)> {
 // Shows where the pouch would go if it were let go now. If that's near the next sling, it also
 // shows where that sling's arm would be by then, with a ring for the distance that it catches from.
 fn draw_aim(edit picture: Picture, camera: Camera, aim: Aim) {
+  // The aim is green exactly when the throw is forecast to be caught.
+  claim before Picture.plot(_, _, drawn) {
+    (drawn == palette.good)
+      == (aim.forecast(aim.seat.notch, 0) is some(due) and due.gap.allows_catch())
+  }
+
   pouch = aim.thrower.motion(aim.seat)
   start = camera.dot(pouch.position)
   some(best) = aim.forecast(aim.seat.notch, 0) else {

@@ -1,32 +1,4 @@
-// A Session runs the view with no terminal.
-
-type Player { state: App, session: ui.Session }
-
-fn Player.new() -> Player {
-  var player = Player { state: App.new(1), session: ui.Session.new((80, 24)) }
-  expect player.screen().contains("Get the card ◆ to Neptune")
-  _ = player.press("\r")
-  player
-}
-
-fn Player.screen(edit self) -> Text {
-  frame = @session.render((edit provider) => with ui.View = edit provider { show(edit @state) })
-  frame.text()
-}
-
-fn Player.press(edit self, keys: Str) -> Text {
-  @session.send_keys(keys)
-  @screen()
-}
-
-fn Player.watch(edit self, frames: Size) -> Text {
-  for _ in 0..frames {
-    @session.advance(frame_time)
-    _ = @screen()
-  }
-
-  @screen()
-}
+import ./player { Player }
 
 test "two slings are on the screen, and they turn" {
   var player = Player.new()
@@ -58,15 +30,6 @@ test "the screen shows the birthday, each sling's spin, the throw's cost and the
   expect screen.contains("1255 km/day -9.8% spin")
   expect screen.contains("/ 250 km") and screen.contains("/ 400 km/day")
   expect player.press(" ").contains(" 90%")
-}
-
-// Pauses, and steps to the middle of the next window. Returns the screen at that instant.
-fn Player.line_up(edit self) -> Text {
-  while @state.timetable.windows.is_empty() { @state.obey(:step) }
-  window = @state.timetable.windows[0]
-  _ = @press("a".repeat(20) + "d".repeat(window.notch - 1))
-  while @state.game.line.now < (window.first + window.last) / 2 { @state.obey(:step) }
-  @screen()
 }
 
 test "the gauges show the gap that the catch then has" {

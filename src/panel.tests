@@ -1,0 +1,137 @@
+// These tests read the whole screen, as a player does, so they also cover what the view passes in.
+import ./player { Player, only_in }
+import ./sling { Cargo }
+
+// The rows of an 80 by 24 screen.
+const scene_rows = (3, 16)
+const arm_row = 16
+const timing_row = 19
+const gauge_row = 20
+
+// Returns a player who is aiming this pouch, and has two swings with windows coming up.
+fn aiming(cargo: Cargo) -> Player {
+  var player = Player.new()
+  if cargo is :parcel { _ = player.press("\t") }
+  while player.state.timetable.passes().size < 2 { player.state.obey(:step) }
+  player
+}
+
+test "the screen promises a catch exactly when letting go would give one" {
+  set_time_limit(120s)
+  var player = aiming(each(Cargo.all)), kinds = Set<(Bool, Bool)>()
+  start = player.state.game.line.now
+  for tick in start..start + 30 * ticks_per_day {
+    player.wait_until(tick)
+    for notch in 1..=tip {
+      // Drawing is slow, so this looks only at throws that are caught or nearly so.
+      near = player.state.game.line.aim()?.forecast(notch, 0) else continue
+      if near.gap.strain() > 200 { continue }
+
+      player.slide_to(notch)
+      if player.state.pace is :paused { player.state.obey(:pause) }  // A pause hides the advice.
+      (is_caught, gap) = match player.outcome() {
+        :caught(_, real) => (true, real)
+        :missed(_, real) => (false, real else panic("it's a near miss"))
+      }
+
+      frame = player.frame()
+      (rows, green) = (frame.text().lines().map(row => "{row}"), only_in(palette.good, frame))
+      expect rows[timing_row].contains("NOW") == is_caught
+      expect frame.text().contains("Now! Press Space.") == is_caught
+      expect green[scene_rows.0..scene_rows.1].any(row => not row.is_blank()) == is_caught
+      expect rows[gauge_row].contains(" {gap.km} / 250 km ")
+      expect rows[gauge_row].contains(" {gap.km_per_day} / 400 km/day")
+      expect (green[gauge_row].words().count() == 2) == is_caught
+      kinds.add((gap.km <= 250, gap.km_per_day <= 400))
+    }
+  }
+
+  expect kinds.size == 4  // Each limit has been met and missed, with and without the other.
+}
+
+test "a reading is green up to its limit, and red above it" {
+  for reading in 0..=1000 {
+    var frame = Frame.new((width, aiming_rows))
+    draw_gauges(edit frame, Gap { km: reading, km_per_day: reading })
+    within = if reading <= 250 { 2 } else if reading <= 400 { 1 } else { 0 }
+    expect only_in(palette.good, frame)[4].words().count() == within
+    expect only_in(palette.bad, frame)[4].words().count() == 2 - within
+    expect frame.text().count(" {reading} / ") == 2
+  }
+}
+
+test "the gauges keep their readings while the pouch flies" {
+  var player = aiming(:card)
+  before = player.line_up()
+  _ = player.press(" ")
+  expect player.watch(20).lines()[gauge_row] == before.lines()[gauge_row]
+  expect player.state.game.line.activity is :flying(_)
+}
+
+// This asks the forecast, which is proved to be what happens, and doesn't use the timetable.
+fn is_caught_after(wait: Size, notch: Notch, mail: Line) -> Bool {
+  mail.aim()?.forecast(notch, wait) is some(best) and best.gap.allows_catch()
+}
+
+// Returns the waits after which some notch's throw is caught, with a list for each swing.
+fn swings(mail: Line) -> List<List<Size>> {
+  var found = List<List<Size>>()
+  for wait in 0..14 * ticks_per_day {
+    if not notches.any(notch => is_caught_after(wait, notch, mail)) { continue }
+    if edit found.last() is some(swing) and wait - swing[0] < ticks_per_day {
+      swing.push(wait)
+    } else {
+      found.push([wait])
+    }
+  }
+
+  found
+}
+
+const notches: List<Notch> = List.filled_by(tip, at => at + 1)
+
+test "the pouch is above a mark exactly if its notch has a window on that swing" {
+  set_time_limit(120s)
+  cargo = each(Cargo.all)
+  var player = aiming(cargo)
+  player.wait_until(player.state.game.line.now + each(30, 77))
+  mail = copy player.state.game.line
+  coming = swings(mail)
+  expect coming.size >= 2
+  for at, swing in coming.first_items(2) {
+    var marks = 0
+    for notch in 1..=tip {
+      player.slide_to(notch)
+      screen = player.screen()
+      (arm, row) = (screen.lines()[arm_row], screen.lines()[arm_row + 1 + at])
+      column = arm.char_list().find(if cargo is :card { '◆' } else { '■' }) else panic("no pouch")
+      ticks = swing.count(wait => is_caught_after(wait, notch, mail))
+      expect (row.char_list().get(column) else ' ')
+        == if ticks >= 5 { '▲' } else if ticks > 0 { '△' } else { ' ' }
+      expect row.starts_with(" in {swing[0] / 100}.{swing[0] / 10 % 10} days")
+      if ticks > 0 { marks += 1 }
+      if notch == tip { expect row.count("▲") + row.count("△") == marks }
+    }
+  }
+}
+
+test "each half of a block on the timing strip is a tick whose throw is caught" {
+  var player = aiming(each(Cargo.all))
+  window = player.state.timetable.windows[0]
+  player.slide_to(window.notch)
+  for tick in max(window.first - 130, 0)..=window.last + 1 {
+    if tick < window.first - 4 and tick % 15 != 0 { continue }
+    player.wait_until(tick)
+    strip = player.screen().lines()[timing_row].char_list()
+    bar = " Let go       ".size
+    expect strip[bar]
+      == if is_caught_after(0, window.notch, player.state.game.line) { '█' } else { '┃' }
+    expect strip.size == 79
+    for at, block in strip[bar + 1..] {
+      expect (block is '█' | '▌')
+        == is_caught_after(1 + 2 * at, window.notch, player.state.game.line)
+      expect (block is '█' | '▐')
+        == is_caught_after(2 + 2 * at, window.notch, player.state.game.line)
+    }
+  }
+}

@@ -1,0 +1,74 @@
+// A player for tests, who presses keys and reads the screen. A Session runs the view with no
+// terminal.
+import extra/term_ui as ui
+import extra/tui { Frame, Style }
+import ./app { App, frame_time }
+import ./line { Event }
+import ./sling { Notch }
+import ./view
+
+pub data Player { state: App, session: ui.Session }
+
+pub fn Player.new(seed: Int = 1) -> Player {
+  var player = Player { state: App.new(seed), session: ui.Session.new((80, 24)) }
+  expect player.screen().contains("Get the card ◆ to Neptune")
+  _ = player.press("\r")
+  player
+}
+
+pub fn Player.frame(edit self) -> Frame {
+  @session.render((edit provider) => with ui.View = edit provider { view.show(edit @state) })
+}
+
+pub fn Player.screen(edit self) -> Text { @frame().text() }
+
+pub fn Player.press(edit self, keys: Str) -> Text {
+  @session.send_keys(keys)
+  @screen()
+}
+
+pub fn Player.watch(edit self, frames: Size) -> Text {
+  for _ in 0..frames {
+    @session.advance(frame_time)
+    _ = @screen()
+  }
+
+  @screen()
+}
+
+// Pauses, and steps to the middle of the next window. Returns the screen at that instant.
+pub fn Player.line_up(edit self) -> Text {
+  while @state.timetable.windows.is_empty() { @state.obey(:step) }
+  window = @state.timetable.windows[0]
+  _ = @press("a".repeat(20) + "d".repeat(window.notch - 1))
+  while @state.game.line.now < (window.first + window.last) / 2 { @state.obey(:step) }
+  @screen()
+}
+
+pub fn Player.slide_to(edit self, notch: Notch) {
+  while @state.game.line.aim() is some(aim) and aim.seat.notch != notch {
+    @state.obey(:slide(if aim.seat.notch < notch { :toward_tip } else { :toward_hub }))
+  }
+}
+
+pub fn Player.wait_until(edit self, tick: Size) {
+  while @state.game.line.now < tick { @state.obey(:step) }
+}
+
+// Plays a throw out on a copy of the line, to see what letting go now would do.
+pub fn Player.outcome(self) -> Event {
+  var mail = copy @state.game.line
+  mail.release()
+  loop {
+    if mail.tick() is some(event) { return event }
+  }
+}
+
+// Returns the screen's rows, with a space in place of whatever isn't drawn in this style.
+pub fn only_in(style: Style, frame: Frame) -> List<Text> {
+  frame.runs().map(runs => {
+    runs
+      .map(run => if run.style == style { run.text } else { " ".repeat(run.text.char_count()) })
+      .join("")
+  })
+}
