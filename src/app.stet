@@ -35,6 +35,7 @@ pub type App {
 }
   claim 0 <= @tick_hundredths < 100
   claim every method { @game.line.has_paid_for_spin_since(old @game.line) }
+  claim every method { (old @game.deliveries).is_prefix_of(@game.deliveries) }
 
   // The windows on the screen are never out of date. Each caller of `tick` updates them afterward.
   claim every method except [tick] { @has_true_timetable() }

@@ -1,6 +1,6 @@
 // The post office: cards, their birthdays and their postmarks, on top of the mail line.
 import ./calendar { day_of }
-import ./line { Event, Line, Way }
+import ./line { Event, Line, Way, last_stop }
 import ./meeting { Gap }
 import ./sling { Planet }
 
@@ -28,6 +28,10 @@ const recipients = [
 
 pub fn Card.recipient(self) -> Str { recipients[(@number - 1) % recipients.size] }
 
+spec fn Card.is_postmarked_to(self, stop: Int) -> Bool {
+  @postmarks.size == stop + 1 and every at, postmark in @postmarks { Int(postmark.planet) == at }
+}
+
 pub data Delivery { card: Card, day: Size }
 
 // A card has to arrive before the birthday begins.
@@ -40,7 +44,17 @@ pub type Game {
   pub readonly streak: Size = 0,  // cards delivered on time since the last that wasn't
 }
   claim @line.is_on_course()
+
+  // A card has a postmark from each sling that it has reached, so a delivered one has all six.
+  claim @card.is_postmarked_to(@line.stop)
+  claim every delivery in @deliveries { delivery.card.is_postmarked_to(last_stop) }
+  claim if @line.activity is :delivered {
+    @deliveries.last() is some(latest) and latest.card == @card
+  }
+
   claim every method { @line.has_paid_for_spin_since(old @line) }
+
+  claim every method { (old @deliveries).is_prefix_of(@deliveries) }
 
   // Only a new card brings more parcels.
   claim every method except [post_next_card] { @line.has_no_new_parcels_since(old @line) }
@@ -59,6 +73,9 @@ pub fn Game.today(self) -> Size { day_of(@line.now) }
 
 // Returns the card's delivery, once it has reached Neptune.
 pub fn Game.delivery(self) -> Delivery? {
+  claim (result is not none) == (@line.stop == last_stop)
+  claim if result is some(delivery) { delivery.card == @card }
+
   if @line.activity is :delivered { @deliveries.last() } else { none }
 }
 
@@ -66,10 +83,13 @@ pub fn Game.delivery(self) -> Delivery? {
 pub fn Game.post_next_card(edit self) {
   claim @line.slings == old @line.slings
   claim @deliveries == old @deliveries
+  claim @line.stop == 0 and @card.number == old @card.number + 1
+  claim @streak == if old @line.activity is :delivered { old @streak } else { 0 }
+  claim @card.birthday == @line.now / 100 + max(100 - 5 * @streak, 75)
 
   if @line.activity is not :delivered { @streak = 0 }
   @line.post_card()
-  @card = new_card(@card.number + 1, @today(), @streak)
+  @card = new_card(@card.number + 1, day_of(@line.now), @streak)
 }
 
 pub fn Game.slide(edit self, way: Way) { @line.slide(way) }
@@ -90,11 +110,34 @@ pub fn Game.tick(edit self) -> Event? {
     @deliveries == old @deliveries
   }
 
+  // The streak grows with a card that comes before its birthday, and ends with one that doesn't.
+  claim @streak
+    == if @deliveries.size == old @deliveries.size {
+      old @streak
+    } else if @line.now / 100 < @card.birthday {
+      old @streak + 1
+    } else {
+      0
+    }
+
+  // A postmark has the day and the readings of its catch, and is never changed.
+  claim if result is some(:caught(:card, gap)) {
+    (old @card.postmarks).is_prefix_of(@card.postmarks)
+      and @card.postmarks.last() is some(latest)
+      and latest.gap == gap
+      and latest.day == @line.now / 100
+  } else {
+    @card.postmarks == old @card.postmarks
+  }
+
+  claim @card.birthday == old @card.birthday
+
   if @line.activity is :delivered { return none }
   event = try @line.tick()
+  today = day_of(@line.now)
   match event {
     :caught(:card, gap) => {
-      @card.postmarks.push(Postmark { planet: @line.slings[@line.stop].planet, day: @today(), gap })
+      @card.postmarks.push(Postmark { planet: @line.slings[@line.stop].planet, day: today, gap })
     }
     :caught(:parcel, _) => @card.parcels_caught += 1
     :missed(:card, _) => @card.tows += 1
@@ -102,7 +145,7 @@ pub fn Game.tick(edit self) -> Event? {
   }
 
   if @line.activity is :delivered {
-    delivery = Delivery { card: @card, day: @today() }
+    delivery = Delivery { card: @card, day: today }
     @streak = if delivery.is_on_time() { @streak + 1 } else { 0 }
     @deliveries.push(delivery)
   }

@@ -7,7 +7,21 @@ import ./palette
 
 // The gentler the catch, the more stars.
 pub fn stars(gap: Gap) -> Str {
+  claim result
+    == if is_within_quarters(gap, 2) {
+      "★★★"
+    } else if is_within_quarters(gap, 3) {
+      "★★☆"
+    } else {
+      "★☆☆"
+    }
+
   if gap.strain() <= 50 { "★★★" } else if gap.strain() <= 75 { "★★☆" } else { "★☆☆" }
+}
+
+// Both readings are within this many quarters of their limits.
+spec fn is_within_quarters(gap: Gap, quarters: Int) -> Bool {
+  4 * gap.km <= quarters * 250 and 4 * gap.km_per_day <= quarters * 400
 }
 
 // Returns the rows of the trail, which fit in 72 columns.

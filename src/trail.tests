@@ -29,3 +29,12 @@ test "a card is on time only before the birthday" {
   expect text(delivered_on(100)).ends_with("BELATED. It came on Apr 11, just after the cake.")
   expect text(delivered_on(103)).ends_with("BELATED. It came 3 days after Apr 11.")
 }
+
+test stars {
+  Gap { km: 125, km_per_day: 200 } => "★★★"
+  Gap { km: 126, km_per_day: 0 }   => "★★☆"
+  Gap { km: 0, km_per_day: 201 }   => "★★☆"
+  Gap { km: 187, km_per_day: 300 } => "★★☆"
+  Gap { km: 188, km_per_day: 0 }   => "★☆☆"
+  Gap { km: 0, km_per_day: 301 }   => "★☆☆"
+}

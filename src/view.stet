@@ -12,8 +12,9 @@ import ./trail
 
 // This runs again after every key or timer, so it changes the state only inside a handler.
 pub fn show(edit state: App) {
-  // Whatever keys are pressed, lost spin never returns for free.
+  // Whatever keys are pressed, lost spin never returns for free, and no delivery is forgotten.
   claim state.game.line.has_paid_for_spin_since(old state.game.line)
+  claim (old state.game.deliveries).is_prefix_of(state.game.deliveries)
 
   ui.with_size(children: (columns, rows) => {
     if columns >= panel.width and rows >= fewest_rows { return show_game(edit state) }
