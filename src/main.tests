@@ -37,10 +37,10 @@ test "it says so if there's no terminal" {
   expect main() == 1 and Log.lines.any(line => line.contains("can't use the terminal"))
 }
 
-// Returns keys that deliver the first card of this seed. They step the clock, so they can all be
-// typed at once.
-fn keys_to_deliver(seed: Int) -> Text {
-  var rehearsal = App.new(seed), keys = "\r"
+// Plays the rehearsal until its card is delivered, and returns the keys that do the same. They step
+// the clock, so they can all be typed at once.
+fn keys_to_deliver(edit rehearsal: App) -> Text {
+  var keys = ""
   while rehearsal.game.delivery() is none {
     (mail, window) = (rehearsal.game.line, rehearsal.timetable.windows.first())
     (command, key): (Command, Str) = match window {
@@ -57,15 +57,59 @@ fn keys_to_deliver(seed: Int) -> Text {
   keys
 }
 
-test "a delivery's trail is printed after the game, once the terminal is put back" {
+// Returns what was printed once the game's screen had gone.
+fn scrollback() -> Text {
+  (_, some(printed)) = Stdout.out.cut_bytes("\x1b[?1049l") else panic("the screen wasn't left")
+  printed.utf8_lossy()
+}
+
+test "a delivery's trail is printed after the game, however the game is ended" {
   run_as_written()
   set_time_limit(120s)
+  var rehearsal = App.new(1)
   Env.arguments = ["--seed", "1"]
-  Stdin.after(1s, keys_to_deliver(1) + "q")
-  expect main() == 0
-  (_, some(printed)) = Stdout.out.cut_bytes("\x1b[?1049l") else panic("the screen wasn't left")
+  keys = "\r" + keys_to_deliver(edit rehearsal)
+  match each("q", "\x03", "SIGTERM") {
+    "SIGTERM" => {
+      Stdin.after(1s, keys)
+      Signals.after(2s, :term)
+      _ = main()
+    }
+    "q" => {
+      Stdin.after(1s, keys + "q")
+      expect main() == 0
+    }
+    else => {
+      Stdin.after(1s, keys + "\x03")
+      expect main() == 130
+    }
+  }
+
+  printed = scrollback()
   expect printed.contains("Card 1, for Grandma Thalassa on Neptune\n")
   expect printed.contains("│ NEPTUNE │") and printed.contains("HAPPY BIRTHDAY!")
+}
+
+test "every delivery's trail is printed once and in order, and a returned card has none" {
+  run_as_written()
+  set_time_limit(120s)
+  var rehearsal = App.new(1), keys = "\r", trails = ""
+  for card in 1..=4 {
+    if card == 2 {
+      keys.add("ry")
+    } else {
+      keys.add(keys_to_deliver(edit rehearsal) + "\r")
+      trails.add("{trail.text(rehearsal.game.delivery() else panic("it was delivered"))}\n\n")
+    }
+
+    rehearsal.obey(:next_card)
+  }
+
+  Env.arguments = ["--seed", "1"]
+  Stdin.after(1s, keys + "q")
+  expect main() == 0
+  expect scrollback().ends_with(trails) and scrollback().count("Card ") == 3
+  expect ["Card 1, ", "Card 3, ", "Card 4, "].all(title => trails.contains(title))
 }
 
 test "a seed has to be a number" {
