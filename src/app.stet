@@ -62,6 +62,13 @@ pub fn App.obey(edit self, command: Command) {
     @game.line.slings == old @game.line.slings and @game.line.now == old @game.line.now
   }
 
+  // Letting go throws the pouch from just where the screen showed it, with the forecast it showed.
+  claim if command is :release and (old @game.line).aim() is some(aim) {
+    @game.line.activity is :flying(flight)
+      and flight.pouch == aim.thrower.motion(aim.seat)
+      and flight.meeting == aim.forecast(aim.seat.notch, 0)
+  }
+
   match command {
     :slide(way) => @game.slide(way)
     :switch_pouch => @game.switch_pouch()

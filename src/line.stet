@@ -131,9 +131,12 @@ pub fn Line.switch_pouch(edit self) {
 pub data Rider { cargo: Cargo, stop: Stop, seat: Seat }
 
 pub fn Line.riders(self) -> List<Rider> {
-  // The card is on an arm unless it's flying or towed, and no two pouches share an arm.
+  // Every pouch that's on an arm is listed, and no two of them share one.
   claim result.any(rider => rider.cargo is :card)
     != (@activity is :towing(_) or (@activity is :flying(flight) and flight.cargo is :card))
+
+  claim result.any(rider => rider.cargo is :parcel)
+    == (@activity is :aiming_parcel(_) | :reeling(_))
 
   claim every i in 0..result.size {
     every j in 0..i {
@@ -218,6 +221,12 @@ pub fn Line.release(edit self) {
       and is_drained(old @slings[@stop + 1], @slings[@stop + 1])
   }
 
+  // A throw costs no other sling anything.
+  claim every stop in 0..6 {
+    @slings[stop] == (old @slings)[stop]
+      or ((old self).aim() is some(aim) and Int(aim.thrower.planet) == stop)
+  }
+
   aim = @aim() else return
   forecast = aim.forecast(aim.seat.notch, 0)
   thrower = if aim.cargo is :card { @stop } else { @stop + 1 }
@@ -232,6 +241,12 @@ spec fn is_drained(before: Sling, after: Sling) -> Bool {
 
 // Moves everything on by one tick.
 pub fn Line.tick(edit self) -> Event? {
+  // Every sling turns at its spin.
+  claim @now == old @now + 1
+  claim every stop in 0..6 {
+    @slings[stop].angle == ((old @slings)[stop].angle + (old @slings)[stop].spin) % full_turn
+  }
+
   // A pouch flies straight, at the velocity that it left with.
   claim if old @activity is :flying(was) and @activity is :flying(flight) {
     flight.pouch.velocity == was.pouch.velocity
@@ -267,7 +282,9 @@ pub fn Line.tick(edit self) -> Event? {
   // A sling's spin changes here only if a parcel comes within the limits of its free tip.
   claim every stop in 0..6 {
     if stop == @stop and result is some(:caught(:parcel, _)) {
+      planet = @slings[stop].planet
       @parcels_caught[stop] == (old @parcels_caught)[stop] + 1
+        and @slings[stop].spin == min((old @slings)[stop].spin + planet.winding(), planet.full_spin)
     } else {
       @parcels_caught[stop] == (old @parcels_caught)[stop]
         and @slings[stop].spin == (old @slings)[stop].spin

@@ -23,14 +23,11 @@ pub fn Gap.between(pouch: Motion, catcher: Motion) -> Gap {
 
 pub fn Gap.allows_catch(self) -> Bool { @km <= catch_km and @km_per_day <= catch_km_per_day }
 
-// The rule of a catch in exact terms, with no roots and no rounding.
+// The rule of a catch in exact terms, with no roots and no rounding. The limits are in meters and
+// meters a tick, and are written out so that a slip in a constant can't change the rule with it.
 pub spec fn is_within_limits(pouch: Motion, catcher: Motion) -> Bool {
-  are_within(pouch.position, catcher.position, catch_km * meters_per_km)
-    and are_within(
-      pouch.velocity,
-      catcher.velocity,
-      catch_km_per_day * meters_per_km / ticks_per_day,
-    )
+  are_within(pouch.position, catcher.position, 250_000)
+    and are_within(pouch.velocity, catcher.velocity, 4000)
 }
 
 spec fn are_within(a: Vector, b: Vector, limit: Int) -> Bool {

@@ -55,10 +55,13 @@ pub fn Player.wait_until(edit self, tick: Size) {
   while @state.game.line.now < tick { @state.obey(:step) }
 }
 
-// Plays a throw out on a copy of the line, to see what letting go now would do.
+// Presses Space in a copy of the game, and returns how that throw ends.
 pub fn Player.outcome(self) -> Event {
-  var mail = copy @state.game.line
-  mail.release()
+  var twin = Player { state: @state, session: ui.Session.new((80, 24)) }
+  _ = twin.screen()
+  _ = twin.press(" ")
+  var mail = copy twin.state.game.line
+  expect mail.activity is :flying(_)
   loop {
     if mail.tick() is some(event) { return event }
   }

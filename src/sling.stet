@@ -111,7 +111,11 @@ table drain_at_tip(cargo: Cargo, planet: Planet) -> Int {
 // What a parcel gives the sling that catches it, as a percentage of full spin.
 pub const winding_percent = 40
 
-pub fn Planet.winding(self) -> Int { @full_spin * winding_percent / 100 }
+pub fn Planet.winding(self) -> Int {
+  claim result == @full_spin * 40 / 100
+
+  @full_spin * winding_percent / 100
+}
 
 // Takes up a parcel's momentum, as far as full spin.
 pub fn Sling.wind(edit self) {

@@ -1,3 +1,5 @@
+import math
+
 const first_tip = Seat { arm: :first, notch: tip }
 
 test "an upright arm moves outward, and the opposite arm moves inward" {
@@ -18,6 +20,14 @@ test "a seat's velocity is the rate at which it's seen to move" (sling: Sling, s
   // The chord is up to 2 m a tick shorter than the arc, and both sides are rounded.
   expect ((end.x - start.x) / 2 - velocity.x).abs() <= 3
   expect ((end.y - start.y) / 2 - velocity.y).abs() <= 3
+}
+
+test "a seat is on its arm, a twentieth of the way out for each notch" (sling: Sling, seat: Seat) {
+  offset = sling.motion(seat).position.minus(sling.planet.hub())
+  meters = F64(sling.planet.arm_km * 50 * seat.notch)
+  radians = F64(sling.angle) / 1e6 + if seat.arm is :second { math.pi } else { 0.0 }
+  expect (F64(offset.x) - meters * radians.sin()).abs() < 0.501
+  expect (F64(offset.y) - meters * radians.cos()).abs() < 0.501
 }
 
 test "a throw leaves at the speed from before the drain, and costs more from farther out" {
