@@ -1,3 +1,5 @@
+import math
+
 fn Line.spins(self) -> List<Int> { @slings.map(each_sling => Int(each_sling.spin)) }
 
 fn Line.slide_to(edit self, notch: Notch) {
@@ -49,7 +51,7 @@ test "a missed card is towed back to its seat, and the spin stays lost" {
   line.slide_to(5)
   expect line.throw_and_watch() is :missed(:card, _)
 
-  for _ in 1..tow_ticks { _ = line.tick() }
+  for _ in 1..4 * ticks_per_day { _ = line.tick() }
   expect line.activity is :towing(_)
   _ = line.tick()
   expect line.aim()?.seat == Seat { arm: :first, notch: 5 } and line.stop == 0
@@ -130,4 +132,91 @@ test "a parcel that's put back is still there to throw" {
     == Rider { cargo: :parcel, stop: 1, seat: Seat { arm: :first, notch: 15 } }
   line.switch_pouch()
   expect line == before
+}
+
+test "each sling has a parcel for each card, and no throw uses up another sling's" {
+  var line = Line.new(1)
+  for stop in 0..last_stop {
+    expect line.has_parcel[stop..last_stop].all(is_waiting => is_waiting)
+    line.switch_pouch()
+    expect line.aim()?.thrower.planet == Planet.all[stop + 1]
+    line.slide_to(1)
+    expect line.throw_and_watch() is :missed(:parcel, _) and not line.has_parcel[stop]
+    _ = line.line_up()
+    expect line.throw_and_watch() is :caught(:card, _)
+  }
+
+  line.post_card()
+  expect line.has_parcel == [true, true, true, true, true, false]
+}
+
+// A slow model of a throw, from the rules alone. It's in floats, km and days, and shares none of
+// the game's geometry. Returns a seat's x and y, and then its velocity's.
+fn modeled_seat(turning: Sling, seat: Seat, ticks: Int) -> [F64; 4] {
+  rate = F64(turning.spin) / 10_000.0
+  start = F64(turning.angle) / 1e6 + if seat.arm is :second { math.pi } else { 0.0 }
+  angle = start + rate * F64(ticks) / 100.0
+  radius = F64(turning.planet.arm_km * seat.notch) / 20.0
+  (x, y) = (radius * angle.sin(), radius * angle.cos())
+  [F64(turning.planet.hub_km) + x, y, rate * y, -rate * x]
+}
+
+// Returns the larger of the two readings as a share of its limit, at the gentlest tick in 30 days.
+fn modeled_strain(thrower: Sling, seat: Seat, catcher: Sling, arms: [Arm]) -> F64 {
+  [x, y, speed_x, speed_y] = modeled_seat(thrower, seat, 0)
+  var least = F64.infinity()
+  for ticks in 1..=3000 {
+    days = F64(ticks) / 100.0
+    if (x + speed_x * days - F64(catcher.planet.hub_km)).abs() > 2000.0 { continue }
+    for arm in arms {
+      end = modeled_seat(catcher, Seat { arm, notch: 20 }, ticks)
+      distance = (x + speed_x * days - end[0]).hypot(y + speed_y * days - end[1])
+      difference = (speed_x - end[2]).hypot(speed_y - end[3])
+      least = min(least, max(distance / 250.0, difference / 400.0))
+    }
+  }
+
+  least
+}
+
+// Returns a full sling at this angle, after this many throws from its tip.
+fn worn(planet: Planet, angle: Int, throws: Int) -> Sling {
+  var result = Sling.new(planet, angle.floor_mod(full_turn))
+  for _ in 0..throws { _ = result.throw(:card, Seat { arm: :first, notch: tip }) }
+  result
+}
+
+test "a throw is caught, at its gentlest, if a model says so, on every leg and however worn" {
+  set_time_limit(120s)
+  (stop, cargo) = (each(0..last_stop), each(Cargo.all))
+  var rng = random.new(stop), catches = 0, misses = 0
+  for _ in 0..200 {
+    var line = Line { ..Line.new(0), stop }
+    (from, to) = if cargo is :card { (stop, stop + 1) } else { (stop + 1, stop) }
+    line.card_seat.arm = Arm.all[rng.below(2)]
+    if cargo is :parcel { line.switch_pouch() }
+    line.slide_to(12 + rng.below(9))
+    seat = line.aim()?.seat else panic("a pouch is being aimed")
+
+    // The pouch is let go at about the top of its circle, or for a parcel the bottom.
+    upright = if (cargo is :card) == (seat.arm is :first) { 0 } else { full_turn / 2 }
+    wear = rng.below(11)
+    line.slings[from] = worn(Planet.all[from], upright + rng.below(200_000) - 100_000, wear)
+    line.slings[to] = worn(Planet.all[to], rng.below(full_turn), wear + rng.below(2))
+
+    arms = Arm.all.filter(arm => cargo is :card or arm != line.card_seat.arm)
+    strain = modeled_strain(line.slings[from], seat, line.slings[to], arms)
+
+    // The game rounds a velocity to a meter a tick, which adds up to 4.3 km in 30 days. It also
+    // rounds each reading up, and ranks instants by whole percents.
+    if line.throw_and_watch() is :caught(_, gap) {
+      expect strain < 1.02 and (F64(gap.strain()) / 100.0 - strain).abs() < 0.035
+      catches += 1
+    } else {
+      expect strain > 0.98
+      misses += 1
+    }
+  }
+
+  expect catches > 0 and misses > 0
 }

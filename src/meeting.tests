@@ -82,3 +82,14 @@ test "the forecast finds a catch exactly when some tick of the flight allows one
 
   expect catches > 10
 }
+
+test "a pouch is caught on the last tick of 30 days, and no later" {
+  (arrival, is_caught) = each((3000, true), (3001, false))
+  var still = Sling.new(:mars, 0)
+  while still.spin > 0 { _ = still.throw(:card, Seat { arm: :first, notch: tip }) }
+
+  // It comes within 250 km of the upright tip at just that tick.
+  position = Vector { x: 5_150_000 - 1000 * arrival, y: 900_000 }
+  best = best_meeting(Motion { position, velocity: Vector { x: 1000, y: 0 } }, still, Arm.all)
+  expect best?.gap.allows_catch() == is_caught
+}

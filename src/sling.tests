@@ -38,6 +38,18 @@ test "a throw leaves at the speed from before the drain, and costs more from far
   expect from_tip.spin == 15_040 and from_halfway.spin == 17_860
 }
 
+test "a throw's cost falls with the square of its notch, and is rounded up" {
+  (cargo, planet) = (each(Cargo.all), each(Planet.all))
+  at_tip = if cargo is :card { 200 } else if planet is :neptune { 5 } else { 30 }
+  for notch in 1..=tip {
+    var thrower = Sling.new(planet, 0)
+    per_mille = thrower.drain_per_mille(cargo, notch)
+    expect 400 * (per_mille - 1) < at_tip * notch * notch <= 400 * per_mille
+    _ = thrower.throw(cargo, Seat { arm: :second, notch })
+    expect thrower.spin == planet.full_spin * (1000 - per_mille) / 1000
+  }
+}
+
 test "a parcel winds a sling by 40% of full spin, and never past it" {
   var mars = Sling { planet: :mars, angle: 0, spin: 10_000 }
   mars.wind()

@@ -35,6 +35,23 @@ test "a throw is caught exactly when the timetable says so" {
   expect catches > 0
 }
 
+test "no window is left out, however worn the two slings are" {
+  set_time_limit(120s)
+  fresh = Line.new(2).aim() else panic("a card is being aimed")
+  var aim = copy fresh, windows = Timetable.new()
+  (thrower_wear, catcher_wear) = each((1, 0), (0, 2), (2, 3), (4, 6))
+  for _ in 0..thrower_wear { _ = aim.thrower.throw(:card, aim.seat) }
+  for _ in 0..catcher_wear { _ = aim.catcher.throw(:card, aim.seat) }
+  windows.update(aim, 0)
+  expect not windows.windows.is_empty()
+  for tick in 0..14 * ticks_per_day {
+    for notch in 1..=tip {
+      is_due = aim.forecast(notch, tick) is some(best) and best.gap.allows_catch()
+      expect windows.is_open(notch, tick) == is_due
+    }
+  }
+}
+
 test "a timetable that's kept up agrees with a fresh one, whatever has happened" {
   var mail = Line.new(2), kept = Timetable.new()
   kept.follow(mail)
