@@ -135,3 +135,24 @@ test "each half of a block on the timing strip is a tick whose throw is caught" 
     }
   }
 }
+
+test "the route shows each sling's own spin, and where the card and the parcels are" {
+  var player = aiming(:card)
+  _ = player.line_up()
+  _ = player.press(" ")
+  while player.state.game.line.activity is :flying(_) { player.state.obey(:step) }
+
+  // Jupiter wastes its parcel, and Mars two throws from the tip.
+  for keys in ["\t" + "a".repeat(20), "d".repeat(20), ""] {
+    _ = player.press(keys)
+    while player.outcome() is :caught(_, _) { player.state.obey(:step) }
+    _ = player.press(" ")
+    while player.state.game.line.aim() is none { player.state.obey(:step) }
+  }
+
+  screen = player.screen()
+  expect screen.lines()[1..3].join("\n") == """
+     Earth        Mars ◆ ■     Jupiter      Saturn ■     Uranus ■     Neptune ■
+     ━━━━━━─ 87%  ━━━━─── 64%  ━━━━━━━ 99%  ━━━━━━━ 100% ━━━━━━━ 100% ━━━━━━━ 100%
+    """
+}

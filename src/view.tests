@@ -51,6 +51,7 @@ test "a delivery shows its trail, and Enter posts the next card to the same slin
   }
 
   slings = player.state.game.line.slings
+  player.session.resize(each((80, 24), (80, 20)))
   screen = player.watch(10)
   for row in trail.text(player.state.game.deliveries[0]).lines() { expect screen.contains(row) }
   expect player.press(" r").contains("HAPPY BIRTHDAY!")
