@@ -16,6 +16,8 @@ test "the advice leads to a window" {
   expect advice_for(mail) == "Slide the card → to a ▲, to meet Mars's tip."
   for _ in 0..2 { mail.slide(:toward_tip) }
   expect advice_for(mail).starts_with("Lined up.")
+  mail.slide(:toward_tip)
+  expect advice_for(mail) == "Slide the card ← to a ▲, to meet Mars's tip."
 }
 
 test "a sling that's too slow points to its parcel, and then to a fresh start" {
@@ -26,6 +28,14 @@ test "a sling that's too slow points to its parcel, and then to a fresh start" {
   mail.waste_throw()
   mail.waste_throw()
   expect advice_for(mail).ends_with("R returns the card, and brings parcels.")
+}
+
+test "a catch and a miss are reported with their readings" {
+  mail = Line.new(1)
+  expect report(:caught(:card, Gap { km: 130, km_per_day: 20 }), mail).text
+    == "★★☆ Earth caught the card, 130 km and 20 km/day off."
+  expect report(:missed(:parcel, Gap { km: 260, km_per_day: 20 }), mail).text
+    == "The parcel missed: 10 km too far."
 }
 
 test fault {

@@ -122,12 +122,15 @@ test "each half of a block on the timing strip is a tick whose throw is caught" 
   for tick in max(window.first - 130, 0)..=window.last + 1 {
     if tick < window.first - 4 and tick % 15 != 0 { continue }
     player.wait_until(tick)
-    strip = player.screen().lines()[timing_row].char_list()
+    frame = player.frame()
+    strip = frame.text().lines()[timing_row].char_list()
+    green = only_in(palette.good, frame)[timing_row].char_list()
     bar = " Let go       ".size
     expect strip[bar]
       == if is_caught_after(0, window.notch, player.state.game.line) { '█' } else { '┃' }
     expect strip.size == 79
     for at, block in strip[bar + 1..] {
+      expect (green[bar + 1 + at] == block) == (block != '·')
       expect (block is '█' | '▌')
         == is_caught_after(1 + 2 * at, window.notch, player.state.game.line)
       expect (block is '█' | '▐')
@@ -155,4 +158,10 @@ test "the route shows each sling's own spin, and where the card and the parcels 
      Earth        Mars ◆ ■     Jupiter      Saturn ■     Uranus ■     Neptune ■
      ━━━━━━─ 87%  ━━━━─── 64%  ━━━━━━━ 99%  ━━━━━━━ 100% ━━━━━━━ 100% ━━━━━━━ 100%
     """
+}
+
+test "the arm shows the speed and the cost of the pouch that's being aimed, at its notch" {
+  var player = Player.new()
+  expect player.press("dddddd").lines()[arm_row].ends_with("◆┤ 1794 km/day -20.0% spin")
+  expect player.press("\tdddddd").lines()[arm_row].ends_with("■┤ 1692 km/day -3.0% spin")
 }

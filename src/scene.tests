@@ -1,3 +1,5 @@
+import ./player { only_in }
+
 // Returns the column and row of each cell that shows this mark.
 fn cells_with(mark: Char, mail: Line, focus: Int) -> List<(Int, Int)> {
   var frame = Frame.new((80, 15)), cells = List<(Int, Int)>()
@@ -58,4 +60,40 @@ test "a missed card is towed from where it was lost to its seat" {
   [(column, row)] = cells_with('◆', mail, between_earth_and_mars) else panic("there's one card")
   (seat_column, seat_row) = cell_of(mail.slings[0].motion(mail.card_seat).position)
   expect (column - seat_column).abs() <= 1 and (row - seat_row).abs() <= 1
+}
+
+// Whether this cell has something drawn in it, in one of the rows that `only_in` returns.
+fn is_inked(rows: [Text], cell: (Int, Int)) -> Bool {
+  (rows[cell.1].char_list().get(cell.0) else ' ') != ' '
+}
+
+test "a green aim runs to a ring of 250 km, around the place where the tip then catches the card" {
+  var mail = Line.new(1), frame = Frame.new((80, 15))
+  for _ in 14..19 { mail.slide(:toward_tip) }
+  while not (mail.aim()?.forecast(19, 0)?.gap.allows_catch() else false) { _ = mail.tick() }
+  draw(edit frame, mail, between_earth_and_mars)
+  green = only_in(palette.good, frame)
+
+  // The card's own mark hides the start of the line, and rounding can move the rest by a row.
+  mail.release()
+  while mail.tick() is none {
+    :flying(flight) = mail.activity else panic("it's still flying")
+    (column, row) = cell_of(flight.pouch.position)
+    expect flight.age < 20 or [-1, 0, 1].any(off => is_inked(green, (column, max(row + off, 0))))
+  }
+
+  catch_point = mail.slings[1].motion(mail.card_seat).position
+  for (x, y) in [(1, 0), (-1, 0), (0, 1), (0, -1)] {
+    expect is_inked(green, cell_of(catch_point.plus(Vector { x, y }.times(250_000))))
+  }
+}
+
+test "both arms of a sling are drawn to their tips" {
+  var mail = Line.new(each(0..4)), frame = Frame.new((80, 15))
+  for _ in 0..tip { mail.slide(:toward_hub) }
+  draw(edit frame, mail, between_earth_and_mars)
+  cable = only_in(palette.of_planet(:mars), frame)
+  for arm in Arm.all {
+    expect is_inked(cable, cell_of(mail.slings[1].motion(Seat { arm, notch: tip }).position))
+  }
 }

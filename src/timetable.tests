@@ -70,6 +70,11 @@ test "a timetable that's kept up agrees with a fresh one, whatever has happened"
   expect kept.windows == fresh.windows
 }
 
+test "a window is narrow if it has fewer than five ticks" {
+  expect Window { notch: 1, first: 10, last: 13 }.is_narrow()
+  expect not Window { notch: 1, first: 10, last: 14 }.is_narrow()
+}
+
 test "windows that come together make one pass" {
   windows = [
     Window { notch: 17, first: 100, last: 106 },

@@ -63,6 +63,7 @@ test "the help fits, and stops the clock" {
   var player = Player.new()
   screen = player.press("?")
   for row in help_text.lines() { expect screen.contains(row) }
+  expect screen.contains("within 250 km, and 400 km/day") and screen.contains("win back 40%")
   _ = player.watch(10)
   expect player.state.game.line.now == 0
 }
