@@ -76,6 +76,15 @@ test "a card counts its tows and its parcels" {
   expect game.card.tows == 1 and game.card.parcels_caught == 1 and game.card.postmarks.size == 1
 }
 
+test "a parcel that misses is neither a tow nor a catch" {
+  var game = Game.new(1)
+  game.switch_pouch()
+  for _ in 0..tip { game.slide(:toward_hub) }
+  game.release()
+  while game.tick() is none {}
+  expect game.card.tows == 0 and game.card.parcels_caught == 0
+}
+
 test days_allowed {
   0  => 100
   4  => 80

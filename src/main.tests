@@ -74,6 +74,7 @@ test "a delivery's trail is printed after the game, however the game is ended" {
       Stdin.after(1s, keys)
       Signals.after(2s, :term)
       _ = main()
+      expect Signals.exit_signal == :term
     }
     "q" => {
       Stdin.after(1s, keys + "q")

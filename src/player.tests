@@ -45,6 +45,14 @@ pub fn Player.line_up(edit self) -> Text {
   @screen()
 }
 
+pub fn Player.deliver(edit self) {
+  while @state.game.delivery() is none {
+    _ = @line_up()
+    _ = @press(" ")
+    while @state.game.line.activity is :flying(_) { @state.next_frame() }
+  }
+}
+
 pub fn Player.slide_to(edit self, notch: Notch) {
   while @state.game.line.aim() is some(aim) and aim.seat.notch != notch {
     @state.obey(:slide(if aim.seat.notch < notch { :toward_tip } else { :toward_hub }))

@@ -44,11 +44,8 @@ test "the gauges show the gap that the catch then has" {
 
 test "a delivery shows its trail, and Enter posts the next card to the same slings" {
   var player = Player.new()
-  for _ in 0..5 {
-    _ = player.line_up()
-    _ = player.press(" ")
-    while player.state.game.line.activity is :flying(_) { player.state.next_frame() }
-  }
+  player.deliver()
+  expect player.state.game.card.tows == 0
 
   slings = player.state.game.line.slings
   player.session.resize(each((80, 24), (80, 20)))
@@ -57,6 +54,50 @@ test "a delivery shows its trail, and Enter posts the next card to the same slin
   expect player.press(" r").contains("HAPPY BIRTHDAY!")
   expect player.press("\r").contains("Card 2 for Uncle Proteus")
   expect player.state.game.line.slings == slings
+}
+
+test "a later delivery shows its own trail, and counts its days from its own posting" {
+  var player = Player.new()
+  player.deliver()
+  posted = player.state.game.today()
+  screen = player.press("\r")
+  expect screen.contains("streak 1") and not screen.contains("caught the card")
+  player.deliver()
+  expect player.screen().contains("Card 2, for Uncle Proteus on Neptune")
+  expect player.screen().contains(" {player.state.game.today() - posted} days on the way")
+  expect player.press("\rry").contains("streak 0")
+}
+
+test "a key that has no job changes nothing" {
+  var player = Player.new()
+  before = copy player.state.game
+  for key in "bceghijklmnostuvwxyzY0123456789,/\r".chars {
+    _ = player.press("{key}")
+    expect player.state.game == before and player.state.pace is :running
+    expect player.state.dialog is none and not player.session.has_quit()
+  }
+}
+
+test "the picture follows the card to the next leg" {
+  var player = Player.new()
+  for _ in 0..2 {
+    _ = player.line_up()
+    _ = player.press(" ")
+    while player.state.game.line.activity is :flying(_) { player.state.next_frame() }
+  }
+
+  expect player.state.game.line.stop == 2
+  picture = player.watch(40).lines()[3..16].join("")
+  expect picture.count("●") == 2 and picture.count("◆") == 1
+}
+
+test "Q quits from a dialog, and from a terminal that's too small" {
+  var player = Player.new()
+  (size, keys) = each(((80, 24), "?"), ((80, 24), "r"), ((40, 10), ""))
+  player.session.resize(size)
+  _ = player.screen()
+  _ = player.press(keys + "q")
+  expect player.session.has_quit()
 }
 
 test "the help fits, and stops the clock" {
