@@ -27,6 +27,7 @@
 - Each sling beyond Earth has one parcel for each card, for the next sling in. It can be thrown only
   while that sling holds the card. One that misses is gone, and unused ones don't pile up.
 - One pouch flies at a time. It's caught at the gentlest instant of its approach.
+- A window of fewer than five ticks is narrow, and is marked △. A day has 100 ticks.
 - A pouch that would take over 30 days to reach a tip is a miss. So two neighbors that have both been
   worn almost to a stop can't be revived, and the player has to start the game again.
 - A missed card is towed back to its seat, which takes four days.

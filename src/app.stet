@@ -34,6 +34,8 @@ pub type App {
   tick_hundredths: Int = 0,        // the part of a tick that earlier frames have left over
 }
   claim 0 <= @tick_hundredths < 100
+
+  // Lost spin never returns for free, and no delivery is forgotten.
   claim every method { @game.line.has_paid_for_spin_since(old @game.line) }
   claim every method { (old @game.deliveries).is_prefix_of(@game.deliveries) }
 

@@ -52,8 +52,8 @@ pub type Game {
     @deliveries.last() is some(latest) and latest.card == @card
   }
 
+  // Lost spin never returns for free, and no delivery is forgotten.
   claim every method { @line.has_paid_for_spin_since(old @line) }
-
   claim every method { (old @deliveries).is_prefix_of(@deliveries) }
 
   // Only a new card brings more parcels.

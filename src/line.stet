@@ -254,7 +254,7 @@ pub fn Line.tick(edit self) -> Event? {
       and flight.pouch.position.y == was.pouch.position.y + was.pouch.velocity.y
   }
 
-  // A pouch is caught exactly if that was forecast, at the instant and with the gap that were.
+  // A pouch is caught exactly when that was forecast, at that instant and with that gap.
   claim if (old self).is_on_course() and old @activity is :flying(was) {
     if was.meeting is some(best) and best.gap.allows_catch() {
       if was.age + 1 == best.ticks {
