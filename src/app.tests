@@ -56,3 +56,12 @@ test "letting go ends a pause" {
   app.run_frames(1)
   expect app.pace is :running and app.game.line.now > 0
 }
+
+test "F just before a window doesn't skip it" {
+  var app = started(1)
+  window = app.line_up()
+  while app.game.line.now < window.first - 3 { app.obey(:step) }
+  app.obey(:hurry)
+  app.next_frame()
+  expect app.game.line.now <= window.first and app.pace is :running
+}
