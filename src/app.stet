@@ -110,6 +110,12 @@ pub fn App.next_frame(edit self) {
     @game == old @game
   }
 
+  // A frame that's faster than the usual three ticks leaves every listed window still to come.
+  claim if old @game.line.activity is :aiming_card | :aiming_parcel(_)
+      and @game.line.now > old @game.line.now + 3 {
+    every window in old @timetable.windows { @game.line.now < window.first }
+  }
+
   hundredths = @tick_hundredths + @hundredths_per_frame()
   @tick_hundredths = hundredths % 100
   for _ in 0..hundredths / 100 { @tick() }

@@ -1,3 +1,4 @@
+import ./line { Line }
 import ./timetable { Window }
 
 fn started(seed: Int) -> App {
@@ -64,4 +65,38 @@ test "F just before a window doesn't skip it" {
   app.obey(:hurry)
   app.next_frame()
   expect app.game.line.now <= window.first and app.pace is :running
+}
+
+fn has_open_window(mail: Line) -> Bool {
+  aim = mail.aim() else return false
+  timetable.matching_notches(aim)
+    .any(notch => aim.forecast(notch, 0)?.gap.allows_catch() else false)
+}
+
+// Runs a frame. If it's faster than the usual three ticks, none of them may be in a window.
+fn App.check_frame(edit self) {
+  var mail = copy @game.line
+  @next_frame()
+  if @game.line.now - mail.now <= 3 { return }
+  while mail.now < @game.line.now {
+    expect not has_open_window(mail)
+    _ = mail.tick()
+  }
+}
+
+// A window that opens just as a tow or a flight ends was on no timetable when that frame began.
+test "no frame rushes through a window that opens as soon as there's a pouch to aim" {
+  set_time_limit(120s)
+  var app = started(each(0..3))
+  if each(false, true) { app.obey(:switch_pouch) }
+  for _ in 0..40 {
+    for _ in 0..11 { app.obey(:step) }
+    for is_hurried in [false, true] {
+      var thrown = copy app
+      thrown.obey(:release)
+      if is_hurried { thrown.obey(:hurry) }
+      while thrown.game.line.aim() is none { thrown.check_frame() }
+      thrown.check_frame()
+    }
+  }
 }
