@@ -38,3 +38,5 @@
   within three quarters.
 - Time stands still in a pause, in a dialog, after a delivery and while the terminal is too small.
   Letting go ends a pause.
+- F hurries time until any notch's window is within two days, or for 14 days if none comes. With one
+  that near already, it only ends a pause. Time never runs faster than usual through a window.

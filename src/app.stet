@@ -111,24 +111,31 @@ pub fn App.next_frame(edit self) {
   }
 
   // A frame that's faster than the usual three ticks leaves every listed window still to come.
-  claim if old @game.line.activity is :aiming_card | :aiming_parcel(_)
-      and @game.line.now > old @game.line.now + 3 {
+  claim if (old @game.line).is_aiming() and @game.line.now > old @game.line.now + 3 {
     every window in old @timetable.windows { @game.line.now < window.first }
   }
-
-  hundredths = @tick_hundredths + @hundredths_per_frame()
-  @tick_hundredths = hundredths % 100
-  for _ in 0..hundredths / 100 { @tick() }
-  @update_timetable()
 
   if @pace is :hurrying(until) and (@game.line.now >= until or @is_window_near()) {
     @pace = :running
   }
 
+  hundredths = @tick_hundredths + @hundredths_per_frame()
+  @tick_hundredths = hundredths % 100
+  was_waiting = not @game.line.is_aiming()
+  for _ in 0..hundredths / 100 {
+    @tick()
+
+    // The pace of a flight or a tow ends with it, since a window may open at once.
+    if was_waiting and @game.line.is_aiming() { break }
+  }
+
+  @update_timetable()
   @focus += (middle_of_leg(@game) - @focus) / 6
 }
 
 fn App.tick(edit self) {
+  claim @game.line.now <= old @game.line.now + 1
+
   if @game.tick() is some(event) { @news = advice.report(event, @game.line) }
 }
 
@@ -136,7 +143,7 @@ fn App.update_timetable(edit self) { @timetable.update(@game.line.aim(), @game.l
 
 // A hurry ends early enough for the player to slide the pouch to the window.
 fn App.is_window_near(self) -> Bool {
-  @timetable.windows.first() is some(window) and window.first <= @game.line.now + 2 * ticks_per_day
+  @timetable.windows.any(window => window.first <= @game.line.now + 2 * ticks_per_day)
 }
 
 // Paces are in hundredths of a tick for each frame. The usual one is a day each second.

@@ -100,3 +100,22 @@ test "no frame rushes through a window that opens as soon as there's a pouch to 
     }
   }
 }
+
+test "a hurry ends after 14 days if no window comes" {
+  var app = started(1)
+
+  // Three throws from the tip leave Earth too slow for Mars.
+  for _ in 0..6 { app.obey(:slide(:toward_tip)) }
+  for _ in 0..3 {
+    while app.game.line.aim()?.forecast(20, 0) is not none { app.obey(:step) }
+    app.obey(:release)
+    while not app.game.line.is_aiming() { app.next_frame() }
+  }
+
+  start = app.game.line.now
+  app.obey(:hurry)
+  while app.pace is :hurrying(_) { app.next_frame() }
+
+  // That's 94 frames of 15 ticks, and then one of the usual three.
+  expect app.timetable.windows.is_empty() and app.game.line.now == start + 1413
+}

@@ -100,7 +100,11 @@ pub fn Game.release(edit self) { @line.release() }
 
 // Time stands still between a delivery and the next card.
 pub fn Game.tick(edit self) -> Event? {
-  claim if old @line.activity is :delivered { self == old self }
+  claim if old @line.activity is :delivered {
+    self == old self
+  } else {
+    @line.now == old @line.now + 1
+  }
 
   // Each delivery is recorded once, and changes no sling's spin.
   claim if @line.activity is :delivered and old @line.activity is not :delivered {

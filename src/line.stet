@@ -157,6 +157,8 @@ pub fn Line.riders(self) -> List<Rider> {
 // The throw that the player is lining up.
 pub data Aim { cargo: Cargo, thrower: Sling, seat: Seat, catcher: Sling, free_arms: List<Arm> }
 
+pub fn Line.is_aiming(self) -> Bool { @activity is :aiming_card | :aiming_parcel(_) }
+
 pub fn Line.aim(self) -> Aim? {
   if @activity is :delivered { return none }
   (inner, outer) = (@slings[@stop], @slings[@stop + 1])
