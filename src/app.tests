@@ -119,3 +119,24 @@ test "a hurry ends after 14 days if no window comes" {
   // That's 94 frames of 15 ticks, and then one of the usual three.
   expect app.timetable.windows.is_empty() and app.game.line.now == start + 1413
 }
+
+// Returns the number of frames for which the pouch flies.
+fn frames_of_flight(take app: App) -> Int {
+  var frames = 0
+  while app.game.line.activity is :flying(_) {
+    app.next_frame()
+    frames += 1
+  }
+
+  frames
+}
+
+test "F doesn't make a slow flight longer to watch" {
+  var app = started(1)
+  for _ in 2..14 { app.obey(:slide(:toward_hub)) }
+  while app.game.line.aim()?.forecast(2, 0) is none { app.obey(:step) }
+  app.obey(:release)
+  unhurried = frames_of_flight(app)
+  app.obey(:hurry)
+  expect frames_of_flight(app) <= unhurried
+}
