@@ -163,6 +163,12 @@ fn App.hundredths_per_frame(self) -> Int {
   }
 }
 
+// Whatever is going on, F never slows time down.
+pub proof fn hurrying_is_never_slower(app: App, until: Size) {
+  claim App { ..app, pace: :hurrying(until) }.hundredths_per_frame()
+    >= App { ..app, pace: :running }.hundredths_per_frame()
+}
+
 // A window lasts about a fifteenth of a day, so time slows down as one comes up at the pouch's
 // notch.
 fn App.pace_before_window(self) -> Int {
