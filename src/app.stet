@@ -152,15 +152,16 @@ const slowest_pace = 45
 
 fn App.hundredths_per_frame(self) -> Int {
   if @pace is :paused or @dialog is not none { return 0 }
-  if @pace is :hurrying(_) { return 5 * usual_pace }
 
-  match @game.line.activity {
+  unhurried = match @game.line.activity {
     :aiming_card | :aiming_parcel(_) => @pace_before_window()
     // Even the slowest flight is over in about three seconds.
     :flying(flight) => max(usual_pace, flight.lost_age())
     :towing(_) => 2 * usual_pace
     :reeling(_) | :delivered => usual_pace
   }
+
+  if @pace is :hurrying(_) { max(unhurried, 5 * usual_pace) } else { unhurried }
 }
 
 // Whatever is going on, F never slows time down.
