@@ -159,6 +159,17 @@ test "returning a card keeps the lost spin, the date and the angles, whatever th
   expect player.state.game.line.slings == left.slings and player.state.game.line.now == left.now
 }
 
+test "a parcel that was promised a catch gets it, even if R and Y are pressed as it flies" {
+  var player = Player.new()
+  _ = player.press("dddddd ")
+  while not player.state.game.line.is_aiming() { player.state.next_frame() }
+  _ = player.press("\t")
+  expect player.screen().contains(" 80%") and player.line_up().contains("NOW")
+  _ = player.press(" ry")
+  expect player.watch(110).contains("Earth caught the parcel")
+  expect player.state.game.line.slings[0].spin == 15_600
+}
+
 test "the game waits while the terminal is too small" {
   var player = Player.new()
   player.session.resize(each((79, 24), (80, 19)))
