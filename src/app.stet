@@ -71,6 +71,11 @@ pub fn App.obey(edit self, command: Command) {
       and flight.meeting == aim.forecast(aim.seat.notch, 0)
   }
 
+  // Only time touches a pouch in flight, though a card can be returned to its sender.
+  claim if old @game.line.activity is :flying(flight) and command is not :step {
+    @game == old @game or (command is :next_card and flight.cargo is :card)
+  }
+
   match command {
     :slide(way) => @game.slide(way)
     :switch_pouch => @game.switch_pouch()
