@@ -11,7 +11,7 @@
 ## Rules that must always hold
 1. A pouch that I let go leaves with exactly the velocity of its place on the arm, and flies straight.
 2. A pouch is caught only within the distance and the speed difference that the screen shows.
-3. When the screen says that a throw will be caught, it is.
+3. When the screen says that a throw will be caught, it is, unless I return that card to its sender.
 4. No arm ever holds two pouches.
 5. Every throw slows its sling, and spin comes back only by catching a parcel, once for each parcel.
 6. Each delivery prints its postmark trail, and the next card finds the slings just as I left them.
@@ -30,6 +30,7 @@
 - A window of fewer than five ticks is narrow, and is marked △. A day has 100 ticks.
 - A pouch that would take over 30 days to reach a tip is a miss. So two neighbors that have both been
   worn almost to a stop can't be revived, and the player has to start the game again.
+- A card can be returned to its sender at any time, except while a parcel is in flight.
 - A missed card is towed back to its seat, which takes four days.
 - A card has 100 days, less 5 for each card in the streak, and at least 75. It's on time only if it
   arrives before the birthday. A late card can still be delivered, but ends the streak, as does

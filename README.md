@@ -44,11 +44,12 @@ numbers that the gauges and the help show, and, against a separate model, that a
 within the limits is caught, at its gentlest instant.
 
 **The forecast.** Proved: a throw is caught exactly when its forecast says so, at that instant and
-with those readings, unless you return the card first. The aim's color is green exactly for such a
-throw. Every tick of every listed window is such a throw, and the list is never out of date. Only
-tested: that no window is left out, that NOW, the ▲ marks, the timing strip and the advice show them
-rightly, and where the aim and its ring are drawn. A forecast is for the tick that's on the screen,
-so a key that comes after the next frame may be too late.
+with those readings. Only time touches a pouch in flight, unless it's a card that you return. The
+aim's color is green exactly for such a throw. Every tick of every listed window is such a throw,
+and the list is never out of date. Only tested: that no window is left out, that NOW, the ▲ marks,
+the timing strip and the advice show them rightly, and where the aim and its ring are drawn. A
+forecast is for the tick that's on the screen, so a key that comes after the next frame may be too
+late.
 
 **Spin.** Proved: every throw slows its own sling, unless that has already stopped, and no other.
 Whatever keys are pressed, a sling gains spin only by catching a parcel, and at most 40% of full

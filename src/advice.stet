@@ -27,6 +27,10 @@ pub fn report(event: Event, mail: Line) -> Run {
   }
 }
 
+pub fn wait_for_parcel() -> Run {
+  Run { text: "The card can't be returned while a parcel is on its way.", style: palette.wary }
+}
+
 fn readings(gap: Gap) -> Text { "{gap.km} km and {gap.km_per_day} km/day off" }
 
 fn fault(nearest: Gap?) -> Text {

@@ -94,6 +94,9 @@ pub fn App.obey(edit self, command: Command) {
       @pace = :paused
       @tick()
     }
+    :next_card | :open(:confirm_return) if @game.line.is_parcel_flying() => {
+      @news = advice.wait_for_parcel()
+    }
     :next_card => {
       @game.post_next_card()
       (@pace, @news, @dialog) = (:running, none, none)

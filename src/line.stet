@@ -159,6 +159,10 @@ pub data Aim { cargo: Cargo, thrower: Sling, seat: Seat, catcher: Sling, free_ar
 
 pub fn Line.is_aiming(self) -> Bool { @activity is :aiming_card | :aiming_parcel(_) }
 
+pub fn Line.is_parcel_flying(self) -> Bool {
+  @activity is :flying(flight) and flight.cargo is :parcel
+}
+
 pub fn Line.aim(self) -> Aim? {
   if @activity is :delivered { return none }
   (inner, outer) = (@slings[@stop], @slings[@stop + 1])

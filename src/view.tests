@@ -165,9 +165,10 @@ test "a parcel that was promised a catch gets it, even if R and Y are pressed as
   while not player.state.game.line.is_aiming() { player.state.next_frame() }
   _ = player.press("\t")
   expect player.screen().contains(" 80%") and player.line_up().contains("NOW")
-  _ = player.press(" ry")
+  expect player.press(" ry").contains("The card can't be returned while a parcel is on its way.")
   expect player.watch(110).contains("Earth caught the parcel")
   expect player.state.game.line.slings[0].spin == 15_600
+  expect player.press("ry").contains("Card 2")
 }
 
 test "the game waits while the terminal is too small" {
