@@ -1,6 +1,6 @@
 // These tests read the whole screen, as a player does, so they also cover what the view passes in.
 import ./player { Player, only_in }
-import ./sling { Cargo }
+import ./sling { Cargo, Seat }
 
 // The rows of an 80 by 24 screen.
 const scene_rows = (3, 16)
@@ -113,6 +113,30 @@ test "the pouch is above a mark exactly if its notch has a window on that swing"
       if notch == tip { expect row.count("▲") + row.count("△") == marks }
     }
   }
+}
+
+fn marks_of(pass: [Window]) -> List<Char> {
+  var frame = Frame.new((width, 1))
+  draw_pass(edit frame, 0, pass, 0)
+  row = frame.text().lines()[0].char_list()
+  notches.map(notch => row.get(notch_column(notch)) else ' ')
+}
+
+test "a notch keeps its ▲ when a narrow window follows on the same swing" {
+  var aim = Line.new(55).aim() else panic("a card is being aimed"), windows = Timetable.new()
+  for _ in 0..3 {
+    _ = aim.thrower.throw(:card, Seat { arm: :first, notch: tip })
+  }
+
+  for _ in 0..7 {
+    _ = aim.catcher.throw(:card, Seat { arm: :first, notch: tip })
+  }
+
+  windows.update(aim, 0)
+  pass = windows.passes()[0]
+  expect pass.filter(window => window.notch == 6).map(window => (window.first, window.last))
+    == [(470, 482), (486, 488)]
+  expect marks_of(pass)[6 - 1] == '▲'
 }
 
 test "each half of a block on the timing strip is a tick whose throw is caught" {
