@@ -139,6 +139,27 @@ test "a notch keeps its ▲ when a narrow window follows on the same swing" {
   expect marks_of(pass)[6 - 1] == '▲'
 }
 
+// The windows are on few notches, so that they often share one.
+data Opening { notch: FewNotches, ticks: FewTicks }
+type FewNotches = Int where 1 <= it <= 3
+type FewTicks = Int where 1 <= it <= 9
+
+test "a notch's mark is that of its widest window on the swing" (
+  first: Opening,
+  later: List<Opening>,
+) {
+  openings = [first] + later
+  var pass = List<Window>()
+  for at, opening in openings {
+    pass.push(Window { notch: opening.notch, first: 10 * at, last: 10 * at + opening.ticks - 1 })
+  }
+
+  for at, mark in marks_of(pass) {
+    ticks = openings.filter(found => found.notch == at + 1).map(found => found.ticks).max() else 0
+    expect mark == if ticks >= 5 { '▲' } else if ticks > 0 { '△' } else { ' ' }
+  }
+}
+
 test "each half of a block on the timing strip is a tick whose throw is caught" {
   var player = aiming(each(Cargo.all))
   window = player.state.timetable.windows[0]
