@@ -27,7 +27,8 @@
 - Each sling beyond Earth has one parcel for each card, for the next sling in. It can be thrown only
   while that sling holds the card. One that misses is gone, and unused ones don't pile up.
 - One pouch flies at a time. It's caught at the gentlest instant of its approach.
-- A window of fewer than five ticks is narrow, and is marked △. A day has 100 ticks.
+- A window of fewer than five ticks is narrow. A notch is marked △ if all its windows on that swing
+  are narrow. A day has 100 ticks.
 - A pouch that would take over 30 days to reach a tip is a miss. So two neighbors that have both been
   worn almost to a stop can't be revived, and the player has to start the game again.
 - A card can be returned to its sender at any time, except while a parcel is in flight.
