@@ -20,6 +20,13 @@ test "the advice leads to a window" {
   expect advice_for(mail) == "Slide the card ← to a ▲, to meet Mars's tip."
 }
 
+// The first window has two ticks, at the tip. Notches 15 and 16 have five on the next swing.
+test "the advice points to a ▲, and not to a narrow window that comes before it" {
+  var mail = Line.new(7)
+  for _ in 14..18 { mail.slide(:toward_tip) }
+  expect advice_for(mail) == "Slide the card ← to a ▲, to meet Mars's tip."
+}
+
 test "a sling that's too slow points to its parcel, and then to a fresh start" {
   var mail = Line.new(1)
   for _ in 0..3 { mail.waste_throw() }
