@@ -7,6 +7,7 @@ const scene_rows = (3, 16)
 const arm_row = 16
 const timing_row = 19
 const gauge_row = 20
+const advice_row = 22
 
 // Returns a player who is aiming this pouch, and has two swings with windows coming up.
 fn aiming(cargo: Cargo) -> Player {
@@ -158,6 +159,42 @@ test "a notch's mark is that of its widest window on the swing" (
     ticks = openings.filter(found => found.notch == at + 1).map(found => found.ticks).max() else 0
     expect mark == if ticks >= 5 { '▲' } else if ticks > 0 { '△' } else { ' ' }
   }
+}
+
+fn columns_of(mark: Char, row: Str) -> List<Int> {
+  var columns = List<Int>()
+  for column, shown in row.char_list() {
+    if shown == mark { columns.push(column) }
+  }
+
+  columns
+}
+
+test "the mark that the advice names is on the screen, in the direction of its arrow" {
+  set_time_limit(120s)
+  var named = Set<Char>()
+  for (seed, throws) in [(0, 0), (7, 0), (1, 1), (2, 2), (3, 2)] {
+    var player = Player.new(seed)
+    for _ in 0..throws { player.waste_throw() }
+    for _ in 0..12 {
+      player.wait_until(player.state.game.line.now + 2 * ticks_per_day)
+      player.state.obey(:pause)  // A pause hides the advice.
+      for notch in 11..=tip {
+        player.slide_to(notch)
+        screen = player.screen()
+        words = screen.lines()[advice_row]
+        mark = words.char_list().first_where(shown => shown is '▲' | '△') else continue
+        column = screen.lines()[arm_row].char_list().find('◆') else panic("no card")
+        found = screen.lines()[arm_row + 1..timing_row].flat_map(row => columns_of(mark, row))
+        expect not found.is_empty()
+        if words.contains("←") { expect found.any(at => at < column) }
+        if words.contains("→") { expect found.any(at => at > column) }
+        named.add(mark)
+      }
+    }
+  }
+
+  expect named.size == 2
 }
 
 test "each half of a block on the timing strip is a tick whose throw is caught" {

@@ -4,7 +4,7 @@ import extra/term_ui as ui
 import extra/tui { Frame, Style }
 import ./app { App, frame_time }
 import ./line { Event }
-import ./sling { Notch }
+import ./sling { Notch, tip }
 import ./view
 
 pub data Player { state: App, session: ui.Session }
@@ -61,6 +61,14 @@ pub fn Player.slide_to(edit self, notch: Notch) {
 
 pub fn Player.wait_until(edit self, tick: Size) {
   while @state.game.line.now < tick { @state.obey(:step) }
+}
+
+// Throws the pouch wide from the tip, and waits until there's one to aim again.
+pub fn Player.waste_throw(edit self) {
+  @slide_to(tip)
+  while @state.game.line.aim()?.forecast(tip, 0) is not none { @state.obey(:step) }
+  @state.obey(:release)
+  while not @state.game.line.is_aiming() { @state.next_frame() }
 }
 
 // Presses Space in a copy of the game, and returns how that throw ends.
