@@ -42,3 +42,4 @@
   Letting go ends a pause.
 - F hurries time until any notch's window is within two days, or for 14 days if none comes. With one
   that near already, it only ends a pause. Time never runs faster than usual through a window.
+- The advice points to the next ▲ on the screen, and to a △ only if there's no ▲.

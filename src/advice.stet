@@ -3,6 +3,7 @@ import extra/tui { Run }
 import ./line { Aim, Event, Line }
 import ./meeting { Gap, catch_km, catch_km_per_day }
 import ./palette
+import ./panel { marked_passes }
 import ./sling { tip }
 import ./timetable { Timetable }
 import ./trail
@@ -57,20 +58,23 @@ pub fn next_move(mail: Line, windows: Timetable) -> Text {
 }
 
 fn while_aiming(aim: Aim, mail: Line, windows: Timetable) -> Text {
-  passes = windows.passes()
   first = windows.windows.first() else return without_window(aim, mail)
   notch = aim.seat.notch
   if windows.is_open(notch, mail.now) { return "Now! Press Space." }
-  if passes.first_items(2).any(pass => pass.any(window => window.notch == notch)) {
+
+  marked = windows.passes().first_items(marked_passes).flat_map(pass => copy pass)
+  if marked.any(window => window.notch == notch) {
     return "Lined up. Press Space when the green reaches the bar."
   }
 
+  target = marked.first_where(window => not window.is_narrow()) else first
+  mark = if target.is_narrow() { "△" } else { "▲" }
   if aim.cargo is :card and is_tired(aim) and mail.has_parcel[mail.stop] {
-    return "Slide to a ▲, or press Tab to wind {aim.thrower.planet.title} with a parcel first."
+    return "Slide to a {mark}, or press Tab to wind {aim.thrower.planet.title} with a parcel first."
   }
 
-  arrow = if first.notch < notch { "←" } else { "→" }
-  "Slide the {aim.cargo.name} {arrow} to a ▲, to meet {aim.catcher.planet.title}'s tip."
+  arrow = if target.notch < notch { "←" } else { "→" }
+  "Slide the {aim.cargo.name} {arrow} to a {mark}, to meet {aim.catcher.planet.title}'s tip."
 }
 
 fn is_tired(aim: Aim) -> Bool { aim.thrower.spin * 100 < 75 * aim.thrower.planet.full_spin }

@@ -13,6 +13,9 @@ pub const width = 80
 pub const route_rows = 3
 pub const aiming_rows = 5
 
+// How many swings of the arm have a row of marks.
+pub const marked_passes = 2
+
 // The column at which each aid starts, after its label.
 const aid_column = 14
 
@@ -63,7 +66,7 @@ fn draw_calendar(edit frame: Frame, game: Game) {
 pub fn draw_aiming(edit frame: Frame, mail: Line, windows: Timetable) {
   if mail.aim() is some(aim) {
     draw_arm(edit frame, aim)
-    for at, pass in windows.passes().first_items(2) {
+    for at, pass in windows.passes().first_items(marked_passes) {
       draw_pass(edit frame, 1 + at, pass, mail.now)
     }
 

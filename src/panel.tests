@@ -173,7 +173,7 @@ fn columns_of(mark: Char, row: Str) -> List<Int> {
 test "the mark that the advice names is on the screen, in the direction of its arrow" {
   set_time_limit(120s)
   var named = Set<Char>()
-  for (seed, throws) in [(0, 0), (7, 0), (1, 1), (2, 2), (3, 2)] {
+  for (seed, throws) in [(0, 0), (7, 0), (7, 1), (1, 1), (2, 2), (3, 2)] {
     var player = Player.new(seed)
     for _ in 0..throws { player.waste_throw() }
     for _ in 0..12 {
