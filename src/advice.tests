@@ -37,6 +37,26 @@ test "a sling that's too slow points to its parcel, and then to a fresh start" {
   expect advice_for(mail).ends_with("R returns the card, and brings parcels.")
 }
 
+// Returns a line with a card on Earth's sling, once Earth and Mars have each wasted these throws.
+fn worn_line(by_earth: Int, by_mars: Int) -> Line {
+  var mail = Line.new(1)
+  for _ in 14..16 { mail.slide(:toward_tip) }
+  while not (mail.aim()?.forecast(16, 0)?.gap.allows_catch() else false) { _ = mail.tick() }
+  mail.release()
+  while mail.stop == 0 { _ = mail.tick() }
+  for _ in 0..by_mars { mail.waste_throw() }
+  mail.post_card()
+  for _ in 0..by_earth { mail.waste_throw() }
+  mail
+}
+
+test "the player is told when two neighbors are past reviving" {
+  var mail = worn_line(12, 12)
+  if each(false, true) { mail.switch_pouch() }
+  expect advice_for(mail)
+    == "Earth and Mars are too slow to reach each other. Quit, and start afresh."
+}
+
 test "a catch and a miss are reported with their readings" {
   mail = Line.new(1)
   expect report(:caught(:card, Gap { km: 130, km_per_day: 20 }), mail).text
