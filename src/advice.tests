@@ -1,3 +1,6 @@
+import ./sling { Seat, Sling }
+import ./space { full_turn }
+
 fn advice_for(mail: Line) -> Text {
   var windows = Timetable.new()
   windows.update(mail.aim(), mail.now)
@@ -55,6 +58,32 @@ test "the player is told when two neighbors are past reviving" {
   if each(false, true) { mail.switch_pouch() }
   expect advice_for(mail)
     == "Earth and Mars are too slow to reach each other. Quit, and start afresh."
+}
+
+// A slow model: whether a pouch from the tip, let go at any degree of a turn, comes within 250 km
+// of the other's circle in 30 days.
+fn ever_reaches(thrower: Sling, catcher: Sling) -> Bool {
+  for degree in 0..360 {
+    turned = thrower.after(degree * full_turn / 360 / thrower.spin)
+    pouch = turned.motion(Seat { arm: :first, notch: tip })
+    for day in 1..=30 {
+      from_hub = pouch.after(100 * day).position.minus(catcher.planet.hub())
+      if from_hub.km() <= catcher.planet.arm_km + 250 { return true }
+    }
+  }
+
+  false
+}
+
+test "the advice says to wait only if that can help, and to give up only if nothing can" {
+  set_time_limit(120s)
+  var mail = worn_line(each(10, 11, 14), each(0, 11, 12, 14))
+  if each(false, true) { mail.switch_pouch() }
+  aim = mail.aim() else panic("a pouch is being aimed")
+  (out, back) = (ever_reaches(aim.thrower, aim.catcher), ever_reaches(aim.catcher, aim.thrower))
+  words = advice_for(mail)
+  expect out or not words.contains("F hurries")
+  expect words.contains("Quit") == (not out and not back)
 }
 
 test "a catch and a miss are reported with their readings" {
