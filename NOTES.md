@@ -30,7 +30,7 @@
 - A window of fewer than five ticks is narrow. A notch is marked △ if all its windows on that swing
   are narrow. A day has 100 ticks.
 - A pouch that would take over 30 days to reach a tip is a miss. So two neighbors that have both been
-  worn almost to a stop can't be revived, and the player has to start the game again.
+  worn almost to a stop can't be revived, and the game tells the player to start afresh.
 - A card can be returned to its sender at any time, except while a parcel is in flight.
 - A missed card is towed back to its seat, which takes four days.
 - A card has 100 days, less 5 for each card in the streak, and at least 75. It's on time only if it

@@ -1,7 +1,7 @@
 // The two lines of words under the instruments: what has just happened, and what to do next.
 import extra/tui { Run }
 import ./line { Aim, Event, Line }
-import ./meeting { Gap, catch_km, catch_km_per_day }
+import ./meeting { Gap, can_reach, catch_km, catch_km_per_day }
 import ./palette
 import ./panel { marked_passes }
 import ./sling { tip }
@@ -80,7 +80,14 @@ fn while_aiming(aim: Aim, mail: Line, windows: Timetable) -> Text {
 fn is_tired(aim: Aim) -> Bool { aim.thrower.spin * 100 < 75 * aim.thrower.planet.full_spin }
 
 fn without_window(aim: Aim, mail: Line) -> Text {
-  is_too_slow = timetable.speed_surplus(aim, tip) < -catch_km_per_day
+  // Neither a card nor a parcel can cross, so the inner sling will never be wound or passed again.
+  if not can_reach(aim.thrower, aim.catcher) and not can_reach(aim.catcher, aim.thrower) {
+    (inner, outer) = (mail.slings[mail.stop].planet.title, mail.slings[mail.stop + 1].planet.title)
+    return "{inner} and {outer} are too slow to reach each other. Quit, and start afresh."
+  }
+
+  is_too_slow =
+    timetable.speed_surplus(aim, tip) < -catch_km_per_day or not can_reach(aim.thrower, aim.catcher)
   trouble = if is_too_slow {
     "{aim.thrower.planet.title} is too slow for {aim.catcher.planet.title}'s tip."
   } else {

@@ -53,6 +53,16 @@ pub spec fn Meeting.is_due(self, ticks: Int, pouch: Motion, catcher: Sling) -> B
   }
 }
 
+// Whether the thrower is fast enough for a pouch to get near the catcher's tip before it's given
+// up.
+pub fn can_reach(thrower: Sling, catcher: Sling) -> Bool {
+  // A pouch leaves at right angles to its arm. Its speed is rounded, so this errs toward hope.
+  flight_km = (thrower.km_per_day(tip) + 2) * longest_flight / ticks_per_day
+  farthest_km = Vector { x: thrower.planet.arm_km, y: flight_km }.length()
+  hubs_km = (catcher.planet.hub_km - thrower.planet.hub_km).abs()
+  farthest_km >= hubs_km - catcher.planet.arm_km - catch_km
+}
+
 // A flight that stays this far outside a tip's circle isn't even a near miss.
 const near_miss_km = 2 * catch_km
 

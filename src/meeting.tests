@@ -93,3 +93,18 @@ test "a pouch is caught on the last tick of 30 days, and no later" {
   best = best_meeting(Motion { position, velocity: Vector { x: 1000, y: 0 } }, still, Arm.all)
   expect best?.gap.allows_catch() == is_caught
 }
+
+// The game tells the player to give up on the strength of this, so it's tried at its very edge.
+test "the fastest sling that's said not to reach its neighbor falls just short, on every leg" {
+  inner = each(0..5)
+  (from, to) = each((inner, inner + 1), (inner + 1, inner))
+  var thrower = Sling.new(Planet.all[from], 0), nearest_km = Int.max_value()
+  catcher = Sling.new(Planet.all[to], 0)
+  while can_reach(thrower, catcher) { _ = thrower.throw(:card, Seat { arm: :first, notch: 1 }) }
+  for wait in 0..=full_turn / thrower.spin {
+    pouch = thrower.after(wait).motion(Seat { arm: :first, notch: tip }).after(3000)
+    nearest_km = min(nearest_km, pouch.position.minus(catcher.planet.hub()).km())
+  }
+
+  expect 250 < nearest_km - catcher.planet.arm_km < 320
+}
