@@ -56,6 +56,9 @@ pub type Game {
   claim every method { @line.has_paid_for_spin_since(old @line) }
   claim every method { (old @deliveries).is_prefix_of(@deliveries) }
 
+  // Aiming and throwing change nothing that's written on the card, nor the streak.
+  claim every method except [tick, post_next_card] { @card == old @card and @streak == old @streak }
+
   // Only a new card brings more parcels.
   claim every method except [post_next_card] { @line.has_no_new_parcels_since(old @line) }
 
@@ -129,6 +132,8 @@ pub fn Game.tick(edit self) -> Event? {
     (old @card.postmarks).is_prefix_of(@card.postmarks)
       and @card.postmarks.last() is some(latest)
       and latest.gap == gap
+      and old @line.activity is :flying(flight)
+      and flight.meeting?.gap == gap
       and latest.day == @line.now / 100
   } else {
     @card.postmarks == old @card.postmarks

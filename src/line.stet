@@ -113,6 +113,7 @@ pub fn Line.new(seed: Int) -> Line {
 // Puts a new card on Earth's sling, in place of the last one, and fills the empty mailbags.
 pub fn Line.post_card(edit self) {
   claim @slings == old @slings and @now == old @now
+  claim @stop == 0 and @activity is :aiming_card and every stop in 0..5 { @has_parcel[stop] }
 
   (@stop, @card_seat, @activity) = (0, posting_seat, :aiming_card)
   @has_parcel = full_mailbags
@@ -242,7 +243,7 @@ pub fn Line.release(edit self) {
 }
 
 spec fn is_drained(before: Sling, after: Sling) -> Bool {
-  after.spin < before.spin or after.spin == 0
+  (after.spin < before.spin or after.spin == 0) and after.angle == before.angle
 }
 
 // Moves everything on by one tick.

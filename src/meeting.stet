@@ -53,8 +53,7 @@ pub spec fn Meeting.is_due(self, ticks: Int, pouch: Motion, catcher: Sling) -> B
   }
 }
 
-// Whether the thrower is fast enough for a pouch to get near the catcher's tip before it's given
-// up.
+// Whether the thrower is fast enough for a pouch to get near the catcher's tip in time.
 pub fn can_reach(thrower: Sling, catcher: Sling) -> Bool {
   // A pouch leaves at right angles to its arm. Its speed is rounded, so this errs toward hope.
   flight_km = (thrower.km_per_day(tip) + 2) * longest_flight / ticks_per_day

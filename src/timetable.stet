@@ -38,10 +38,13 @@ pub type Timetable {
       and every tick in window.first..=window.last { basis.is_caught(window.notch, tick) }
   }
 
-// Every tick of every window, from now on, is one whose throw is forecast to be caught.
+// No window has closed, and each of their ticks from now on is one whose throw is forecast to be
+// caught.
 pub spec fn Timetable.is_true_of(self, aim: Aim?, now: Size) -> Bool {
   if aim is some(current) {
-    @basis is some(basis) and basis.still_fits(current, now)
+    @basis is some(basis)
+      and basis.still_fits(current, now)
+      and every window in @windows { window.last >= now }
   } else {
     @windows.is_empty()
   }
