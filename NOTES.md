@@ -7,6 +7,14 @@
   throws". Every throw does, but an inbound one costs much less.
 - Is the "speed difference" of a catch a difference of speeds or of velocities? It's taken as the
   pouch's speed as seen from the tip, so a pouch that meets a tip head on is never caught.
+- Should there be a way out when two neighbors are both worn below about 7% of full spin? It takes
+  some twelve wasted throws from each. Today the game says so, and the player has to quit. Flights
+  of over 30 days would put that off, and a key that starts a new game would save the quitting.
+- Should returning a card bring new parcels? It does, at once, and costs nothing if there's no
+  streak, so a patient player can wind the slings without limit. Each parcel still has to be thrown
+  and caught. Only bringing them after a delivery would be stricter, but could strand a card.
+- Should anything wind Neptune's sling? Nothing does, so it only slows: to about 70% after 400
+  cards, which still arrive. Mail could come in to it from farther out.
 
 ## Rules that must always hold
 1. A pouch that I let go leaves with exactly the velocity of its place on the arm, and flies straight.
@@ -21,8 +29,8 @@
 - A sling has two opposite arms of 20 notches each. Only a tip catches, and only an empty arm's.
 - Sliding takes no time and no spin. Catching the card gives no spin either.
 - A throw from the tip costs 20% of the sling's spin for a card, and 3% for a parcel. The cost falls
-  with the square of the distance from the hub.
-- Nothing winds Neptune's sling. It's heavy, and loses at most 0.5% for each parcel.
+  with the square of the distance from the hub, and is rounded up.
+- Nothing winds Neptune's sling. It's heavy, so a parcel from its tip costs only 0.5%.
 - A parcel gives 40% of full spin, but never winds a sling past full.
 - Each sling beyond Earth has one parcel for each card, for the next sling in. It can be thrown only
   while that sling holds the card. One that misses is gone, and unused ones don't pile up.

@@ -34,8 +34,8 @@ command, and what's drawn where, is only tested.
 
 **Letting go.** Proved: a pouch leaves with exactly the position and velocity of its place on the
 arm, and flies straight. That velocity is the spin times the distance from the hub, at right angles
-to the arm, to within one meter a tick, and each sling's angle moves on by its spin. That a notch's
-position fits that angle is only tested, since it takes a sine.
+to the arm, to within one meter a tick, and each sling's angle moves on by its spin. Where a notch
+is at that angle, and how far from the hub, is only tested, since it takes a sine.
 
 **Catching.** Proved: a pouch is caught only within 250 km and 400 km/day of a free tip, and the
 rounded readings are within those limits exactly when the true values are. A gauge is green only if
@@ -63,8 +63,10 @@ each later card's birthday and the streak follow NOTES.md. Only tested: the firs
 the trail's text, and that each trail is shown at its delivery and printed after Q, Ctrl-C or SIGTERM.
 
 **Time.** Proved: a frame changes nothing in the game during a pause, in a dialog or after a
-delivery. Only tested: that the game's keys do nothing in a dialog, that it waits while the terminal
-is too small, the slow motion, the hurry and the tow, and that the terminal is put back.
+delivery. While you aim, no frame that's faster than usual reaches a window that's listed, and F
+never sets a slower pace. Only tested: that the game's keys do nothing in a dialog, that it waits
+while the terminal is too small, the slow motion, the tow, when a hurry ends, that no window is
+rushed through just after a flight or a tow, and that the terminal is put back.
 
 Overflow and indexes are checked at run time, and the proofs say nothing of a call that fails such a
 check.
