@@ -1,31 +1,31 @@
 # Notes
 
 ## Open questions about the spec
-- Does "leaves the slings as they are for the next card" reach across runs? It's taken to mean one
-  sitting. Nothing is saved, and each run starts with the slings at full spin.
-- Does throwing return mail drain a sling too? The spec says both "each throw" and "outbound
-  throws". Every throw does, but an inbound one costs much less.
-- Is the "speed difference" of a catch a difference of speeds or of velocities? It's taken as the
-  pouch's speed as seen from the tip, so a pouch that meets a tip head on is never caught.
-- Should there be a way out when two neighbors are both worn below about 7% of full spin? It takes
-  some twelve wasted throws from each. Today the game says so, and the player has to quit. Flights
-  of over 30 days would put that off, and a key that starts a new game would save the quitting.
-- Should returning a card bring new parcels? It does, at once, and costs nothing if there's no
-  streak, so a patient player can wind the slings without limit. Each parcel still has to be thrown
-  and caught. Only bringing them after a delivery would be stricter, but could strand a card.
-- Should anything wind Neptune's sling? Nothing does, so it only slows: to about 70% after 400
-  cards, which still arrive. Mail could come in to it from farther out.
+- Should each round under `--seed N` have angles of its own? A new round has "new angles", and the
+  seed "gives each new round's angles". It's taken to give the same ones each time, so that rounds
+  can be compared. The seed isn't saved, so a later run without it draws new rounds at random.
+- Does a round end when its eighth card arrives, or when its report shows? It's taken to end at the
+  report. So if you quit on the last trail, the next run has the report, and prints it.
 
 ## Rules that must always hold
 1. A pouch that I let go leaves with exactly the velocity of its place on the arm, and flies straight.
 2. A pouch is caught only within the distance and the speed difference that the screen shows.
-3. When the screen says that a throw will be caught, it is, unless I return that card to its sender.
+3. When the screen says that a throw will be caught, it is, unless I return that card to its sender,
+   by R or by ending the round.
 4. No arm ever holds two pouches.
-5. Every throw slows its sling, and spin comes back only by catching a parcel, once for each parcel.
-6. Each delivery prints its postmark trail, and the next card finds the slings just as I left them.
+5. Every throw slows its sling. Within a round, over any number of runs, spin comes back only by
+   catching a parcel, once for each parcel.
+6. Each delivery prints its postmark trail, and the round's next card finds the slings just as I left
+   them.
+7. Quitting and going on changes nothing: the same throws at the same ticks give the same catches,
+   spin and score as in one sitting. Killing the game never takes back a throw.
+8. The score is the sum of the round's cards' points, and a round enters the best totals at most once.
+9. A save is never half written, and one that's unreadable, damaged, against the rules or in use is
+   left as it is.
 
 ## Other rules
 - Space is flat, with no gravity, and the hubs don't move. Sizes are a toy's, not the solar system's.
+- The speed difference of a catch is the pouch's speed as seen from the tip.
 - A sling has two opposite arms of 20 notches each. Only a tip catches, and only an empty arm's.
 - Sliding takes no time and no spin. Catching the card gives no spin either.
 - A throw from the tip costs 20% of the sling's spin for a card, and 3% for a parcel. The cost falls
@@ -38,16 +38,23 @@
 - A window of fewer than five ticks is narrow. A notch is marked △ if all its windows on that swing
   are narrow. A day has 100 ticks.
 - A pouch that would take over 30 days to reach a tip is a miss. So two neighbors that have both been
-  worn almost to a stop can't be revived, and the game tells the player to start afresh.
-- A card can be returned to its sender at any time, except while a parcel is in flight.
+  worn almost to a stop can't be revived, and the game tells the player to end the round by E.
+- A card can be returned to its sender, or the round ended, at any time in play, except while a
+  parcel is in flight. Every new card brings parcels, even after a return.
 - A missed card is towed back to its seat, which takes four days.
 - A card has 100 days, less 5 for each card in the streak, and at least 75. It's on time only if it
   arrives before the birthday. A late card can still be delivered, but ends the streak, as does
-  returning a card to its sender. There's no last card.
+  returning a card to its sender.
 - A postmark has three stars if both readings were within half of their limits, and two if they were
   within three quarters.
-- Time stands still in a pause, in a dialog, after a delivery and while the terminal is too small.
-  Letting go ends a pause.
+- Time stands still in a pause, in a dialog, on a trail or a report, and while the terminal is too
+  small. Letting go ends a pause.
 - F hurries time until any notch's window is within two days, or for 14 days if none comes. With one
   that near already, it only ends a pause. Time never runs faster than usual through a window.
 - The advice points to the next ▲ on the screen, and to a △ only if there's no ▲.
+- A first round is saved as it opens, so only the very first run starts with the help.
+- A run holds a lock on a file beside the save, such as `game.lock`, which stays there afterward.
+- The usual folder is made if it's missing, but the folder of a `--save` file isn't. If the lock or
+  the folder can't be made, that's a failed save. If another run has saved there in the meantime, its
+  game is kept, and this run's saves go on failing.
+- With no XDG_STATE_HOME, no HOME and no option, the program says so and exits with 1.
