@@ -32,10 +32,40 @@ spec fn Card.is_postmarked_to(self, stop: Int) -> Bool {
   @postmarks.size == stop + 1 and every at, postmark in @postmarks { Int(postmark.planet) == at }
 }
 
-pub data Delivery { card: Card, day: Size }
+pub fn Card.stars(self) -> Size { @postmarks.sum(postmark => postmark.gap?.stars() else 0) }
+
+// `streak` includes this card, so it's 0 for a late one.
+pub data Delivery { card: Card, day: Size, streak: Size }
 
 // A card has to arrive before the birthday begins.
 pub fn Delivery.is_on_time(self) -> Bool { @day < @card.birthday }
+
+pub const points_per_star = 10
+pub const late_points_per_star = 2
+pub const points_per_streak = 20
+
+pub data Points { for_stars: Size, for_days: Size = 0, for_streak: Size = 0 }
+
+pub fn Points.total(self) -> Size { @for_stars + @for_days + @for_streak }
+
+pub fn Delivery.points(self) -> Points {
+  claim result.total()
+    == if @day < @card.birthday {
+      10 * @card.stars() + (@card.birthday - @day) + 20 * @streak
+    } else {
+      2 * @card.stars()
+    }
+
+  if not @is_on_time() {
+    return Points { for_stars: late_points_per_star * @card.stars() }
+  }
+
+  Points {
+    for_stars: points_per_star * @card.stars(),
+    for_days: @card.birthday - @day,
+    for_streak: points_per_streak * @streak,
+  }
+}
 
 pub type Game {
   pub readonly line: Line,
@@ -74,6 +104,9 @@ fn new_card(number: Size, today: Size, streak: Size) -> Card {
 
 pub fn Game.today(self) -> Size { day_of(@line.now) }
 
+// The score is never stored, so it can't differ from the cards' points.
+pub fn Game.score(self) -> Size { @deliveries.sum(delivery => delivery.points().total()) }
+
 // Returns the card's delivery, once it has reached Neptune.
 pub fn Game.delivery(self) -> Delivery? {
   claim (result is not none) == (@line.stop == last_stop)
@@ -111,7 +144,7 @@ pub fn Game.tick(edit self) -> Event? {
 
   // Each delivery is recorded once, and changes no sling's spin.
   claim if @line.activity is :delivered and old @line.activity is not :delivered {
-    @deliveries == old @deliveries + [Delivery { card: @card, day: @today() }]
+    @deliveries == old @deliveries + [Delivery { card: @card, day: @today(), streak: @streak }]
       and every stop in 0..6 { @line.slings[stop].spin == (old @line.slings)[stop].spin }
   } else {
     @deliveries == old @deliveries
@@ -154,8 +187,9 @@ pub fn Game.tick(edit self) -> Event? {
   }
 
   if @line.activity is :delivered {
-    delivery = Delivery { card: @card, day: today }
-    @streak = if delivery.is_on_time() { @streak + 1 } else { 0 }
+    var delivery = Delivery { card: @card, day: today, streak: @streak + 1 }
+    if not delivery.is_on_time() { delivery.streak = 0 }
+    @streak = delivery.streak
     @deliveries.push(delivery)
   }
 

@@ -59,6 +59,16 @@ test "a late card is still delivered, and ends the streak" {
   expect game.streak == 0
 }
 
+test "a card that comes the day before the birthday earns the streak that includes it" {
+  var game = Game { ..Game.new(1), streak: 3 }, rehearsal = Game.new(1)
+  arrival = rehearsal.deliver() else panic("it wasn't delivered")
+  (days_early, points, streak) =
+    each((1, 10 * arrival.card.stars() + 1 + 80, 4), (0, 2 * arrival.card.stars(), 0))
+  game.card.birthday = arrival.day + days_early
+  _ = game.deliver()
+  expect game.score() == points and game.streak == streak
+}
+
 test "a card that's returned to its sender ends the streak, and isn't a delivery" {
   var game = Game { ..Game.new(1), streak: 3 }
   expect game.hop()

@@ -41,6 +41,18 @@ pub fn Gap.strain(self) -> Int {
   max((100 * @km).ceil_div(catch_km), (100 * @km_per_day).ceil_div(catch_km_per_day))
 }
 
+// The gentler the catch, the more stars.
+pub fn Gap.stars(self) -> Size {
+  claim result == if @is_within_quarters(2) { 3 } else if @is_within_quarters(3) { 2 } else { 1 }
+
+  if @strain() <= 50 { 3 } else if @strain() <= 75 { 2 } else { 1 }
+}
+
+// Both readings are within this many quarters of their limits.
+pub spec fn Gap.is_within_quarters(self, quarters: Int) -> Bool {
+  4 * @km <= quarters * 250 and 4 * @km_per_day <= quarters * 400
+}
+
 // An instant of a flight, counted from its release, and the gap to one tip at that instant.
 pub data Meeting { ticks: Size, arm: Arm, gap: Gap }
 

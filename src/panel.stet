@@ -63,6 +63,12 @@ fn draw_calendar(edit frame: Frame, game: Game) {
   frame.put(width - 1 - today.size, 0, today, palette.muted)
 }
 
+// The route's rows are full, so the score goes under their right end, in a corner of the picture.
+pub fn draw_score(edit picture: Frame, game: Game) {
+  score = " score {game.score()} "
+  picture.put((picture.columns + width) / 2 - score.size, 0, score, Style { bold: true })
+}
+
 pub fn draw_aiming(edit frame: Frame, mail: Line, windows: Timetable) {
   if mail.aim() is some(aim) {
     draw_arm(edit frame, aim)

@@ -63,6 +63,23 @@ pub fn Player.wait_until(edit self, tick: Size) {
   while @state.game.line.now < tick { @state.obey(:step) }
 }
 
+// A throw's notch and tick.
+pub type Throw = (Notch, Size)
+
+// With seed 1, these deliver the first two cards, for 194 and 209 points.
+pub const first_card: List<Throw> = [(16, 118), (17, 492), (14, 867), (16, 1729), (17, 2200)]
+pub const second_card: List<Throw> = [(20, 2895), (15, 3615), (18, 4131), (13, 4535), (19, 5786)]
+
+// Makes each throw, and steps to the end of its flight.
+pub fn Player.throw_all(edit self, throws: [Throw]) {
+  for (notch, tick) in throws {
+    @wait_until(tick)
+    @slide_to(notch)
+    @state.obey(:release)
+    while @state.game.line.activity is :flying(_) { @state.obey(:step) }
+  }
+}
+
 // Throws the pouch wide from the tip, and waits until there's one to aim again.
 pub fn Player.waste_throw(edit self) {
   @slide_to(tip)

@@ -1,27 +1,21 @@
 // The postmark trail that a delivery prints.
 import extra/tui { Run }
 import ./calendar { date }
-import ./game { Delivery, Postmark }
+import ./game { Delivery, Postmark, late_points_per_star }
 import ./meeting { Gap }
 import ./palette
 
-// The gentler the catch, the more stars.
 pub fn stars(gap: Gap) -> Str {
   claim result
-    == if is_within_quarters(gap, 2) {
+    == if gap.is_within_quarters(2) {
       "★★★"
-    } else if is_within_quarters(gap, 3) {
+    } else if gap.is_within_quarters(3) {
       "★★☆"
     } else {
       "★☆☆"
     }
 
-  if gap.strain() <= 50 { "★★★" } else if gap.strain() <= 75 { "★★☆" } else { "★☆☆" }
-}
-
-// Both readings are within this many quarters of their limits.
-spec fn is_within_quarters(gap: Gap, quarters: Int) -> Bool {
-  4 * gap.km <= quarters * 250 and 4 * gap.km_per_day <= quarters * 400
+  ["★☆☆", "★★☆", "★★★"][gap.stars() - 1]
 }
 
 // Returns the rows of the trail, which fit in 72 columns.
@@ -49,6 +43,7 @@ pub fn rows(delivery: Delivery) -> List<List<Run>> {
     Run { text: "{days} on the way, {card.tows.with_noun("tow", "tows")}, {parcels} caught" },
   ])
   rows.push([verdict(delivery)])
+  rows.push([Run { text: sum_of_points(delivery) }])
   rows
 }
 
@@ -77,4 +72,20 @@ fn verdict(delivery: Delivery) -> Run {
   } else {
     Run { text: "BELATED. It came {days} after {birthday}.", style: palette.bad }
   }
+}
+
+fn sum_of_points(delivery: Delivery) -> Text {
+  (points, star_count) = (delivery.points(), delivery.card.stars())
+  if not delivery.is_on_time() {
+    return "{star_count} stars × {late_points_per_star} for a late card = {points.total()} points"
+  }
+
+  days = points.for_days.with_noun("day", "days")
+  terms = [
+    "{points.for_stars} ({star_count} stars)",
+    "{points.for_days} ({days} early)",
+    "{points.for_streak} (streak of {delivery.streak})",
+  ]
+
+  "{terms.join(" + ")} = {points.total()} points"
 }

@@ -8,7 +8,8 @@ fn delivered_on(day: Size) -> Delivery {
     postmarks.push(Postmark { planet: Planet.all[stop], day: day * stop / 5, gap })
   }
 
-  Delivery { card: Card { number: 2, birthday: 100, postmarks, tows: 1, parcels_caught: 2 }, day }
+  card = Card { number: 2, birthday: 100, postmarks, tows: 1, parcels_caught: 2 }
+  Delivery { card, day, streak: if day < 100 { 2 } else { 0 } }
 }
 
 test "a trail has a postmark for every sling" {
@@ -21,13 +22,23 @@ test "a trail has a postmark for every sling" {
     ╰─────────╯ ╰─────────╯ ╰─────────╯ ╰─────────╯ ╰─────────╯ ╰─────────╯
     60 days on the way, 1 tow, 2 parcels caught
     HAPPY BIRTHDAY! It came 40 days before Apr 11.
+    100 (10 stars) + 40 (40 days early) + 40 (streak of 2) = 180 points
     """
 }
 
 test "a card is on time only before the birthday" {
-  expect text(delivered_on(99)).ends_with("HAPPY BIRTHDAY! It came 1 day before Apr 11.")
-  expect text(delivered_on(100)).ends_with("BELATED. It came on Apr 11, just after the cake.")
-  expect text(delivered_on(103)).ends_with("BELATED. It came 3 days after Apr 11.")
+  expect text(delivered_on(99)).lines()[7] == "HAPPY BIRTHDAY! It came 1 day before Apr 11."
+  expect text(delivered_on(100)).lines()[7] == "BELATED. It came on Apr 11, just after the cake."
+  expect text(delivered_on(103)).lines()[7] == "BELATED. It came 3 days after Apr 11."
+}
+
+test "a card's points fall to 2 a star on the birthday" {
+  var delivery = Delivery { ..delivered_on(99), streak: 4 }
+  delivery.card.postmarks[5].gap = Gap { km: 150, km_per_day: 10 }
+  expect text(delivery)
+    .ends_with("\n110 (11 stars) + 1 (1 day early) + 80 (streak of 4) = 191 points")
+  expect text(Delivery { ..delivery, day: 100, streak: 0 })
+    .ends_with("\n11 stars × 2 for a late card = 22 points")
 }
 
 test stars {

@@ -32,7 +32,11 @@ fn show_game(edit state: App) {
     panel.draw_route(edit frame, state.game)
   }))
 
-  ui.canvas((edit frame) => scene.draw(edit frame, state.game.line, state.focus))
+  ui.canvas((edit frame) => {
+    scene.draw(edit frame, state.game.line, state.focus)
+    panel.draw_score(edit frame, state.game)
+  })
+
   centered(() => {
     ui.canvas(height: :fixed(panel.aiming_rows), (edit frame) => {
       panel.draw_aiming(edit frame, state.game.line, state.timetable)

@@ -1,4 +1,4 @@
-import ./player { Player }
+import ./player { Player, first_card, second_card }
 
 test "two slings are on the screen, and they turn" {
   var player = Player.new()
@@ -66,6 +66,21 @@ test "a later delivery shows its own trail, and counts its days from its own pos
   expect player.screen().contains("Card 2, for Uncle Proteus on Neptune")
   expect player.screen().contains(" {player.state.game.today() - posted} days on the way")
   expect player.press("\rry").contains("streak 0")
+}
+
+test "each trail adds up its points, and the score is their sum" {
+  var player = Player.new()
+  player.session.resize(each((80, 20), (131, 40)))
+  expect player.screen().contains(" score 0")
+  player.throw_all(first_card)
+  expect player.state.game.line.now == 2645
+  expect player.screen()
+    .contains("100 (10 stars) + 74 (74 days early) + 20 (streak of 1) = 194 points")
+  expect player.press("\r").contains(" score 194")
+  player.throw_all(second_card)
+  expect player.screen()
+    .contains("110 (11 stars) + 59 (59 days early) + 40 (streak of 2) = 209 points")
+  expect player.press("\r").contains(" score 403")
 }
 
 test "a key that has no job changes nothing" {
