@@ -45,10 +45,10 @@ fn fault(nearest: Gap?) -> Text {
   faults.join(", and ")
 }
 
-pub fn next_move(mail: Line, windows: Timetable) -> Text {
+pub fn next_move(mail: Line, windows: Timetable, is_last_card: Bool = false) -> Text {
   match mail.activity {
     :aiming_card | :aiming_parcel(_) => {
-      while_aiming(mail.aim() else panic("a pouch is being aimed"), mail, windows)
+      while_aiming(mail.aim() else panic("a pouch is being aimed"), mail, windows, is_last_card)
     }
     :flying(flight) => "The {flight.cargo.name} is away..."
     :towing(_) => "A tug is towing the card back. That takes days, and the spin is gone."
@@ -57,8 +57,8 @@ pub fn next_move(mail: Line, windows: Timetable) -> Text {
   }
 }
 
-fn while_aiming(aim: Aim, mail: Line, windows: Timetable) -> Text {
-  first = windows.windows.first() else return without_window(aim, mail)
+fn while_aiming(aim: Aim, mail: Line, windows: Timetable, is_last_card: Bool) -> Text {
+  first = windows.windows.first() else return without_window(aim, mail, is_last_card)
   notch = aim.seat.notch
   if windows.is_open(notch, mail.now) { return "Now! Press Space." }
 
@@ -79,7 +79,7 @@ fn while_aiming(aim: Aim, mail: Line, windows: Timetable) -> Text {
 
 fn is_tired(aim: Aim) -> Bool { aim.thrower.spin * 100 < 75 * aim.thrower.planet.full_spin }
 
-fn without_window(aim: Aim, mail: Line) -> Text {
+fn without_window(aim: Aim, mail: Line, is_last_card: Bool) -> Text {
   // Neither a card nor a parcel can cross, so the inner sling will never be wound or passed again.
   if not can_reach(aim.thrower, aim.catcher) and not can_reach(aim.catcher, aim.thrower) {
     (inner, outer) = (mail.slings[mail.stop].planet.title, mail.slings[mail.stop + 1].planet.title)
@@ -98,6 +98,8 @@ fn without_window(aim: Aim, mail: Line) -> Text {
     "Tab goes back to the card."
   } else if mail.has_parcel[mail.stop] {
     "Tab: wind it up with a parcel."
+  } else if is_last_card {
+    "R returns the card, and ends the round."
   } else {
     "R returns the card, and brings parcels."
   }

@@ -38,6 +38,7 @@ test "a sling that's too slow points to its parcel, and then to a fresh start" {
   mail.waste_throw()
   mail.waste_throw()
   expect advice_for(mail).ends_with("R returns the card, and brings parcels.")
+  expect next_move(mail, Timetable.new(), is_last_card: true).ends_with("and ends the round.")
 }
 
 // Returns a line with a card on Earth's sling, once Earth and Mars have each wasted these throws.

@@ -1,7 +1,8 @@
 // A sitting at the game: what the player asks for, and how fast time runs.
 import extra/tui { Run }
 import ./advice
-import ./game { Game }
+import ./best { Best }
+import ./game { Delivery, Game, Report }
 import ./line { Way, last_stop }
 import ./space { ticks_per_day }
 import ./timetable { Timetable, horizon }
@@ -21,62 +22,100 @@ pub type Command =
   | pause
   | step
   | next_card
+  | next_round
   | open(Dialog)
   | close_dialog
+
+// What's printed when the player quits.
+pub type Printout = trail(Delivery) | report(Report)
 
 pub type App {
   pub readonly game: Game,
   pub readonly timetable: Timetable,
   pub readonly pace: Pace = :running,
   pub readonly dialog: Dialog? = :help,
-  pub readonly focus: Int,         // the x that the camera looks at
+  pub readonly focus: Int,  // the x that the camera looks at
   pub readonly news: Run? = none,  // the outcome of the last throw
-  tick_hundredths: Int = 0,        // the part of a tick that earlier frames have left over
+  tick_hundredths: Int = 0,  // the part of a tick that earlier frames have left over
+  pub readonly printouts: List<Printout> = [],  // from this run alone
+  seed: Int?,  // for the angles of each new round, which are otherwise random
+  rounds_replaced: Size = 0,  // Only claims read this.
 }
   claim 0 <= @tick_hundredths < 100
 
-  // Lost spin never returns for free, and no delivery is forgotten.
-  claim every method { @game.line.has_paid_for_spin_since(old @game.line) }
-  claim every method { (old @game.deliveries).is_prefix_of(@game.deliveries) }
+  claim every method { @has_played_fair_since(old self) }
 
   // The windows on the screen are never out of date. Each caller of `tick` updates them afterward.
   claim every method except [tick] { @has_true_timetable() }
+
+// Within a round, lost spin never returns for free, and no delivery is forgotten. Nor is anything
+// that's to be printed, even in a later round.
+pub spec fn App.has_played_fair_since(self, before: App) -> Bool {
+  before.printouts.is_prefix_of(@printouts)
+    and @rounds_replaced >= before.rounds_replaced
+    and if @rounds_replaced == before.rounds_replaced {
+      @game.line.has_paid_for_spin_since(before.game.line)
+        and before.game.deliveries.is_prefix_of(@game.deliveries)
+    }
+}
 
 spec fn App.has_true_timetable(self) -> Bool {
   @timetable.is_true_of(@game.line.aim(), @game.line.now)
 }
 
-pub fn App.new(seed: Int) -> App {
+pub fn App.new(seed: Int?) -> App {
   claim result.has_true_timetable()
 
-  game = Game.new(seed)
-  var app = App { game, timetable: Timetable.new(), focus: middle_of_leg(game) }
+  game = new_round(seed, Best.new())
+  var app = App { game, timetable: Timetable.new(), focus: middle_of_leg(game), seed }
   app.update_timetable()
   app
 }
 
+fn new_round(seed: Int?, best: Best) -> Game { Game.new(seed else Random.below(1 << 32), best) }
+
 pub fn App.obey(edit self, command: Command) {
+  // A new round starts only from a report, and keeps nothing but that report's best totals.
+  claim if command is :next_round and (old @game).report() is some(report) {
+    @game.is_fresh() and @game.earlier_best == report.best
+  } else {
+    @rounds_replaced == old @rounds_replaced and @game.earlier_best == old @game.earlier_best
+  }
+
+  // Nothing else changes a round that's over.
+  claim if old @game.is_over and command is not :next_round { @game == old @game }
+
   // Only a new card brings more parcels.
-  claim if command is not :next_card { @game.line.has_no_new_parcels_since(old @game.line) }
+  claim if command is not :next_card and @rounds_replaced == old @rounds_replaced {
+    @game.line.has_no_new_parcels_since(old @game.line)
+  }
 
   // Only a throw or a step does anything to the slings. So the next card finds them as they were.
-  claim if command is not :release | :step {
+  claim if command is not :release | :step and @rounds_replaced == old @rounds_replaced {
     @game.line.slings == old @game.line.slings and @game.line.now == old @game.line.now
   }
 
   // Letting go throws the pouch from just where the screen showed it, with the forecast it showed.
-  claim if command is :release and (old @game.line).aim() is some(aim) {
+  claim if command is :release and not old @game.is_over and (old @game.line).aim() is some(aim) {
     @game.line.activity is :flying(flight)
       and flight.pouch == aim.thrower.motion(aim.seat)
       and flight.meeting == aim.forecast(aim.seat.notch, 0)
   }
 
   // Only time touches a pouch in flight, though a card can be returned to its sender.
-  claim if old @game.line.activity is :flying(flight) and command is not :step {
+  claim if old @game.line.activity is :flying(flight)
+      and not old @game.is_over
+      and command is not :step {
     @game == old @game or (command is :next_card and flight.cargo is :card)
   }
 
   match command {
+    :next_round => if @game.report() is some(report) {
+      @game = new_round(@seed, report.best)
+      @rounds_replaced += 1
+      (@pace, @news, @dialog) = (:running, none, none)
+    }
+    _ if @game.is_over => {}
     :slide(way) => @game.slide(way)
     :switch_pouch => @game.switch_pouch()
     :release => {
@@ -99,6 +138,7 @@ pub fn App.obey(edit self, command: Command) {
     }
     :next_card => {
       @game.post_next_card()
+      if @game.report() is some(report) { @printouts.push(:report(report)) }
       (@pace, @news, @dialog) = (:running, none, none)
     }
     :open(dialog) => @dialog = dialog
@@ -110,11 +150,13 @@ pub fn App.obey(edit self, command: Command) {
 
 pub fn App.next_frame(edit self) {
   claim @game.line.has_no_new_parcels_since(old @game.line)
+  claim @rounds_replaced == old @rounds_replaced
 
-  // Time stands still in a pause, in any dialog and after a delivery.
+  // Time stands still in a pause, in any dialog, after a delivery and after the round.
   claim if old @pace is :paused
       or old @dialog is not none
-      or old @game.line.activity is :delivered {
+      or old @game.line.activity is :delivered
+      or old @game.is_over {
     @game == old @game
   }
 
@@ -144,7 +186,9 @@ pub fn App.next_frame(edit self) {
 fn App.tick(edit self) {
   claim @game.line.now <= old @game.line.now + 1
 
-  if @game.tick() is some(event) { @news = advice.report(event, @game.line) }
+  event = @game.tick() else return
+  @news = advice.report(event, @game.line)
+  if @game.delivery() is some(delivery) { @printouts.push(:trail(delivery)) }
 }
 
 fn App.update_timetable(edit self) { @timetable.update(@game.line.aim(), @game.line.now) }

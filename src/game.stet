@@ -1,4 +1,6 @@
-// The post office: cards, their birthdays and their postmarks, on top of the mail line.
+// A round at the post office: cards, their birthdays, postmarks and points, on top of the mail
+// line.
+import ./best { Best }
 import ./calendar { day_of }
 import ./line { Event, Line, Way, last_stop }
 import ./meeting { Gap }
@@ -15,6 +17,8 @@ pub data Card {
   parcels_caught: Size = 0,
 }
 
+pub const cards_per_round = 8
+
 const recipients = [
   "Grandma Thalassa",
   "Uncle Proteus",
@@ -26,7 +30,11 @@ const recipients = [
   "the twins Sao and Neso",
 ]
 
-pub fn Card.recipient(self) -> Str { recipients[(@number - 1) % recipients.size] }
+pub fn recipient(card_number: Size) -> Str { recipients[card_number - 1] }
+
+pub fn Card.recipient(self) -> Str { recipient(@number) }
+
+pub fn Card.is_last(self) -> Bool { @number == cards_per_round }
 
 spec fn Card.is_postmarked_to(self, stop: Int) -> Bool {
   @postmarks.size == stop + 1 and every at, postmark in @postmarks { Int(postmark.planet) == at }
@@ -67,13 +75,33 @@ pub fn Delivery.points(self) -> Points {
   }
 }
 
+// A card that has no delivery here was returned. `place` is this round's position in `best`.
+pub data Report { deliveries: List<Delivery>, total: Size, best: Best, place: Size? }
+
 pub type Game {
   pub readonly line: Line,
   pub readonly card: Card,
   pub readonly deliveries: List<Delivery> = [],
   pub readonly streak: Size = 0,  // cards delivered on time since the last that wasn't
+  pub readonly is_over: Bool = false,
+  // This round isn't among them even when it's over, so there's no step that could add it twice.
+  pub readonly earlier_best: Best,
 }
   claim @line.is_on_course()
+
+  // A round has eight cards, and each is delivered at most once.
+  claim 1 <= @card.number <= 8
+  claim every i, delivery in @deliveries {
+    1 <= delivery.card.number <= @card.number
+      and (delivery.card.number < @card.number or @line.activity is :delivered)
+      and every j in 0..i { @deliveries[j].card.number < delivery.card.number }
+  }
+
+  // The report of a round that's over can't change.
+  claim every method { @earlier_best == old @earlier_best }
+  claim every method {
+    if old @is_over { @is_over and @deliveries == old @deliveries }
+  }
 
   // A card has a postmark from each sling that it has reached, so a delivered one has all six.
   claim @card.is_postmarked_to(@line.stop)
@@ -87,12 +115,26 @@ pub type Game {
   claim every method { (old @deliveries).is_prefix_of(@deliveries) }
 
   // Aiming and throwing change nothing that's written on the card, nor the streak.
-  claim every method except [tick, post_next_card] { @card == old @card and @streak == old @streak }
+  claim every method except [tick, post_next_card] {
+    @card == old @card and @streak == old @streak and @is_over == old @is_over
+  }
 
   // Only a new card brings more parcels.
   claim every method except [post_next_card] { @line.has_no_new_parcels_since(old @line) }
 
-pub fn Game.new(seed: Int) -> Game { Game { line: Line.new(seed), card: new_card(1, 0, 0) } }
+pub fn Game.new(seed: Int, earlier_best: Best = Best.new()) -> Game {
+  claim result.is_fresh() and result.earlier_best == earlier_best
+
+  Game { line: Line.new(seed), card: new_card(1, 0, 0), earlier_best }
+}
+
+// The first card has just been posted, on Jan 1.
+pub spec fn Game.is_fresh(self) -> Bool {
+  (@line.now, @line.stop, @card.number, @card.birthday, @streak) == (0, 0, 1, 100, 0)
+    and @deliveries.is_empty()
+    and not @is_over
+    and every each_sling in @line.slings { each_sling.spin == each_sling.planet.full_spin }
+}
 
 // The longer the streak, the later people leave it to post their cards.
 fn days_allowed(streak: Size) -> Size { max(100 - 5 * streak, 75) }
@@ -107,6 +149,25 @@ pub fn Game.today(self) -> Size { day_of(@line.now) }
 // The score is never stored, so it can't differ from the cards' points.
 pub fn Game.score(self) -> Size { @deliveries.sum(delivery => delivery.points().total()) }
 
+pub fn Game.report(self) -> Report? {
+  claim (result is not none) == @is_over
+  claim if result is some(report) {
+    report.deliveries == @deliveries
+      and report.total == @score()
+      and report.best == @earlier_best.including(@score())
+      and report.place == @earlier_best.place_of(@score())
+  }
+
+  if not @is_over { return none }
+  total = @score()
+  Report {
+    deliveries: @deliveries,
+    total,
+    best: @earlier_best.including(total),
+    place: @earlier_best.place_of(total),
+  }
+}
+
 // Returns the card's delivery, once it has reached Neptune.
 pub fn Game.delivery(self) -> Delivery? {
   claim (result is not none) == (@line.stop == last_stop)
@@ -115,15 +176,24 @@ pub fn Game.delivery(self) -> Delivery? {
   if @line.activity is :delivered { @deliveries.last() } else { none }
 }
 
-// Starts the next card. If this one hasn't been delivered, it's returned to its sender.
+// Starts the next card, or ends the round after the last. If this one hasn't been delivered, it's
+// returned to its sender.
 pub fn Game.post_next_card(edit self) {
   claim @line.slings == old @line.slings
   claim @deliveries == old @deliveries
-  claim @line.stop == 0 and @card.number == old @card.number + 1
   claim @streak == if old @line.activity is :delivered { old @streak } else { 0 }
-  claim @card.birthday == @line.now / 100 + max(100 - 5 * @streak, 75)
+  claim @is_over == (old @is_over or old @card.number == 8)
+  claim if @is_over {
+    @line == old @line and @card == old @card
+  } else {
+    @line.stop == 0
+      and @card.number == old @card.number + 1
+      and @card.birthday == @line.now / 100 + max(100 - 5 * @streak, 75)
+  }
 
   if @line.activity is not :delivered { @streak = 0 }
+  if @card.is_last() { @is_over = true }
+  if @is_over { return }
   @line.post_card()
   @card = new_card(@card.number + 1, day_of(@line.now), @streak)
 }
@@ -134,9 +204,9 @@ pub fn Game.switch_pouch(edit self) { @line.switch_pouch() }
 
 pub fn Game.release(edit self) { @line.release() }
 
-// Time stands still between a delivery and the next card.
+// Time stands still between a delivery and the next card, and once the round is over.
 pub fn Game.tick(edit self) -> Event? {
-  claim if old @line.activity is :delivered {
+  claim if old @line.activity is :delivered or old @is_over {
     self == old self
   } else {
     @line.now == old @line.now + 1
@@ -172,9 +242,9 @@ pub fn Game.tick(edit self) -> Event? {
     @card.postmarks == old @card.postmarks
   }
 
-  claim @card.birthday == old @card.birthday
+  claim @card.birthday == old @card.birthday and @is_over == old @is_over
 
-  if @line.activity is :delivered { return none }
+  if @line.activity is :delivered or @is_over { return none }
   event = try @line.tick()
   today = day_of(@line.now)
   match event {

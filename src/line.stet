@@ -105,6 +105,8 @@ const posting_seat = Seat { arm: :first, notch: 14 }
 
 // The seed chooses which way the slings point at the start.
 pub fn Line.new(seed: Int) -> Line {
+  claim every each_sling in result.slings { each_sling.spin == each_sling.planet.full_spin }
+
   var rng = random.new(seed), slings = [Sling.new(:earth, 0); 6]
   for stop, planet in Planet.all { slings[stop] = Sling.new(planet, rng.below(full_turn)) }
   Line { slings }

@@ -1,18 +1,19 @@
 // slingshot
 //
-// Runs the game on the terminal until the player quits, and then prints the postmark trails.
+// Runs the game on the terminal until the player quits, and then prints the trails and reports.
 import cli
 import io
 import screen_io { ScreenIo }
 import terminal
 import extra/term_ui as ui
 import ./app { App }
+import ./report
 import ./trail
 import ./view
 
 // Fling a birthday card to Neptune along a chain of spinning space tethers.
 data Options {
-  seed: Int?,  // start with the slings at the angles that this number picks
+  seed: Int?,  // start each round with the slings at the angles that this number picks
 }
 
 Options is cli.Cli { seed as "--seed N" }
@@ -35,13 +36,18 @@ fn run_on_screen(edit app: App) -> ui.Ending {
 
 fn main() -> u8 {
   options = cli.read<Options>("slingshot") catch e { return cli.report(e) }
-  var app = App.new(options.seed else Random.below(1 << 32))
+  var app = App.new(options.seed)
   ending = run_on_screen(edit app) catch e {
     return io.report(1, "slingshot: can't use the terminal: {e}")
   }
 
   // The game's screen is gone by now, so these stay in the terminal's scrollback.
-  for delivery in app.game.deliveries { Console.print("{trail.text(delivery)}\n") }
+  for printout in app.printouts {
+    match printout {
+      :trail(delivery) => Console.print("{trail.text(delivery)}\n")
+      :report(ended) => Console.print("{report.text(ended)}\n")
+    }
+  }
 
   match ending {
     :quit => 0

@@ -113,6 +113,32 @@ test "every delivery's trail is printed once and in order, and a returned card h
   expect ["Card 1, ", "Card 3, ", "Card 4, "].all(title => trails.contains(title))
 }
 
+test "trails and reports are printed once each and in order, over several rounds" {
+  run_as_written()
+  set_time_limit(120s)
+  var rehearsal = App.new(1)
+  card = keys_to_deliver(edit rehearsal)
+  Env.arguments = ["--seed", "1"]
+  Stdin.after(1s, "\r{card}\r{"ry".repeat(7)}\r{"ry".repeat(8)}\r{card}q")
+  expect main() == 0
+  marks = scrollback().lines().filter_map(row => {
+    if row.contains("NEPTUNE") {
+      "trail"
+    } else if row.contains("this round") {
+      row.trim()
+    } else {
+      none
+    }
+  })
+
+  expect marks == [
+    "trail",
+    "Best totals  1.  {rehearsal.game.score()}  ← this round",
+    "2.    0  ← this round",
+    "trail",
+  ]
+}
+
 test "a seed has to be a number" {
   Env.arguments = ["--seed", "soon"]
   expect main() == 2

@@ -1,7 +1,7 @@
 // The instruments: the calendar and the route above the picture, and the aiming aids below it.
 import extra/tui { Frame, Style }
 import ./calendar { date }
-import ./game { Game }
+import ./game { Game, cards_per_round }
 import ./line { Aim, Line }
 import ./meeting { Gap, catch_km, catch_km_per_day }
 import ./palette
@@ -51,7 +51,8 @@ pub fn draw_route(edit frame: Frame, game: Game) {
 
 fn draw_calendar(edit frame: Frame, game: Game) {
   days_left = game.card.birthday - game.today()
-  frame.put(1, 0, "Card {game.card.number} for {game.card.recipient()}", palette.of_cargo(:card))
+  title = "Card {game.card.number} of {cards_per_round} for {game.card.recipient()}"
+  frame.put(1, 0, title, palette.of_cargo(:card))
   if days_left > 0 {
     style = if days_left > 15 { Style { bold: true } } else { palette.bad }
     frame.append("  birthday in {days_left.with_noun("day", "days")}", style)

@@ -9,7 +9,7 @@ import ./view
 
 pub data Player { state: App, session: ui.Session }
 
-pub fn Player.new(seed: Int = 1) -> Player {
+pub fn Player.new(seed: Int? = 1) -> Player {
   var player = Player { state: App.new(seed), session: ui.Session.new((80, 24)) }
   expect player.screen().contains("Get the card ◆ to Neptune")
   _ = player.press("\r")

@@ -2,19 +2,20 @@
 import extra/term_ui as ui
 import ./advice
 import ./app { App, frame_time }
-import ./game { Delivery }
+import ./game { Delivery, Report }
 import ./meeting { catch_km, catch_km_per_day }
 import ./palette
 import ./panel
+import ./report
 import ./scene
 import ./sling { winding_percent }
 import ./trail
 
 // This runs again after every key or timer, so it changes the state only inside a handler.
 pub fn show(edit state: App) {
-  // Whatever keys are pressed, lost spin never returns for free, and no delivery is forgotten.
-  claim state.game.line.has_paid_for_spin_since(old state.game.line)
-  claim (old state.game.deliveries).is_prefix_of(state.game.deliveries)
+  // Whatever keys are pressed, a round's lost spin never returns for free, and no delivery is
+  // forgotten.
+  claim state.has_played_fair_since(old state)
 
   ui.with_size(children: (columns, rows) => {
     if columns >= panel.width and rows >= fewest_rows { return show_game(edit state) }
@@ -53,7 +54,9 @@ fn show_game(edit state: App) {
   match state.dialog {
     some(:help) => help_dialog(edit state)
     some(:confirm_return) => return_dialog(edit state)
-    none => if state.game.delivery() is some(delivery) {
+    none => if state.game.report() is some(ended) {
+      report_dialog(edit state, ended)
+    } else if state.game.delivery() is some(delivery) {
       trail_dialog(edit state, delivery)
     } else {
       handle_keys(edit state)
@@ -71,7 +74,7 @@ fn centered(children: fn()) {
 
 fn prompt(state: App) -> Text {
   match state.pace {
-    :running => advice.next_move(state.game.line, state.timetable)
+    :running => advice.next_move(state.game.line, state.timetable, state.game.card.is_last())
     :paused => "Paused. P goes on, and . steps one tick. You can still slide and let go."
     :hurrying(_) => "Hurrying to the next window. F stops."
   }
@@ -129,16 +132,34 @@ fn help_dialog(edit state: App) {
 fn return_dialog(edit state: App) {
   dialog("Return to sender?", "Y returns it. N keeps it.", () => {
     ui.text("{state.game.card.recipient()} will get no card, and your streak will end.")
-    ui.text("A new card and new parcels come in. The slings stay as they are.")
+    ui.text(
+      if state.game.card.is_last() {
+        "It's the last card, so the round will be over."
+      } else {
+        "A new card and new parcels come in. The slings stay as they are."
+      }
+    )
+
     if is_letter_pressed('y') { state.obey(:next_card) }
     if is_letter_pressed('n') or ui.is_pressed(:escape) { state.obey(:close_dialog) }
   })
 }
 
 fn trail_dialog(edit state: App, delivery: Delivery) {
-  dialog("Delivered", "Enter posts the next card. Q quits.", () => {
+  next = if delivery.card.is_last() { "shows the round's report" } else { "posts the next card" }
+  dialog("Delivered", "Enter {next}. Q quits.", () => {
     for runs in trail.rows(delivery) { ui.styled_text(runs, wraps: false, align: :center) }
     if ui.is_pressed(:enter) { state.obey(:next_card) }
+  })
+}
+
+fn report_dialog(edit state: App, ended: Report) {
+  dialog("The round is over", "Enter starts a new round. Q quits.", () => {
+    ui.column(padding: (8, 0), () => {
+      for row in report.rows(ended) { ui.label(row.text, style: row.style) }
+    })
+
+    if ui.is_pressed(:enter) { state.obey(:next_round) }
   })
 }
 

@@ -1,3 +1,4 @@
+import ./line
 import ./player { Player, first_card, second_card }
 
 test "two slings are on the screen, and they turn" {
@@ -25,7 +26,7 @@ test "Tab loads the parcel, and puts it back" {
 test "the screen shows the birthday, each sling's spin, the throw's cost and the limits of a catch" {
   var player = Player.new()
   screen = player.screen()
-  expect screen.contains("Card 1 for Grandma Thalassa  birthday in 100 days")
+  expect screen.contains("Card 1 of 8 for Grandma Thalassa  birthday in 100 days")
   expect screen.count("100%") == 6 and screen.contains("Earth ◆") and screen.contains("Mars ■")
   expect screen.contains("1255 km/day -9.8% spin")
   expect screen.contains("/ 250 km") and screen.contains("/ 400 km/day")
@@ -52,7 +53,7 @@ test "a delivery shows its trail, and Enter posts the next card to the same slin
   screen = player.watch(10)
   for row in trail.text(player.state.game.deliveries[0]).lines() { expect screen.contains(row) }
   expect player.press(" r").contains("HAPPY BIRTHDAY!")
-  expect player.press("\r").contains("Card 2 for Uncle Proteus")
+  expect player.press("\r").contains("Card 2 of 8 for Uncle Proteus")
   expect player.state.game.line.slings == slings
 }
 
@@ -222,4 +223,48 @@ test "the calendar counts down to the birthday" {
   expect player.screen().contains("birthday in 1 day ")
   while player.state.game.today() < 100 { player.state.next_frame() }
   expect player.screen().contains("missed the birthday") and player.screen().contains("Apr 11")
+}
+
+test "eight returned cards end the round, and the widest title fits before that" {
+  var player = Player.new()
+  player.session.resize((80, 20))
+  screen = player.press("ry".repeat(7))
+  expect screen.contains("Card 8 of 8 for the twins Sao and Neso  birthday in 100 days  ")
+  expect screen.contains("Jan 1  streak 0") and screen.contains("score 0")
+  expect player.press("r").contains("the round will be over")
+  ended = player.press("y")
+  expect ended.count("returned") == 8 and ended.contains("1.    0  ← this round")
+}
+
+test "the last card's trail comes before the report, where only Enter changes anything" {
+  var player = Player.new()
+  _ = player.press("ry".repeat(7))
+  player.throw_all(first_card)
+  expect player.screen().contains("= 194 points") and not player.screen().contains("Total")
+  expect player.press("\r").contains("the twins Sao and Neso    on time      10      194")
+  ended = copy player.state.game
+  _ = player.press("ad \t.fprye?")
+  expect player.watch(5).contains("1.  194  ← this round") and player.state.game == ended
+}
+
+test "a new round keeps only the best totals, and five of them fit the smallest screen" {
+  var player = Player.new()
+  player.session.resize((80, 20))
+  player.throw_all(first_card)
+  screen = player.press("\r" + "ry".repeat(7) + "\r")
+  expect screen.contains("Card 1 of 8") and screen.contains("Jan 1  streak 0")
+  expect screen.contains("score 0") and screen.count("100%") == 6
+  expect player.state.game.line == line.Line.new(1)
+
+  ended = player.press(("ry".repeat(8) + "\r").repeat(3) + "ry".repeat(8))
+  expect ended.contains("1.  194  ") and ended.contains("5.    0  ← this round")
+  expect ended.contains("Outcome") and ended.contains("Enter starts a new round")
+  expect not player.press("\r" + "ry".repeat(8)).contains("this round")
+}
+
+test "without a seed, a new round has new angles" {
+  var player = Player.new(none)
+  first = player.state.game.line.slings
+  expect player.press("ry".repeat(8) + "\r").contains("Card 1 of 8")
+  expect player.state.game.line.slings != first
 }
