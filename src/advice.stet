@@ -28,8 +28,8 @@ pub fn report(event: Event, mail: Line) -> Run {
   }
 }
 
-pub fn wait_for_parcel() -> Run {
-  Run { text: "The card can't be returned while a parcel is on its way.", style: palette.wary }
+pub fn wait_for_parcel(refusal: Str) -> Run {
+  Run { text: "{refusal} while a parcel is on its way.", style: palette.wary }
 }
 
 fn readings(gap: Gap) -> Text { "{gap.km} km and {gap.km_per_day} km/day off" }
@@ -83,7 +83,7 @@ fn without_window(aim: Aim, mail: Line, is_last_card: Bool) -> Text {
   // Neither a card nor a parcel can cross, so the inner sling will never be wound or passed again.
   if not can_reach(aim.thrower, aim.catcher) and not can_reach(aim.catcher, aim.thrower) {
     (inner, outer) = (mail.slings[mail.stop].planet.title, mail.slings[mail.stop + 1].planet.title)
-    return "{inner} and {outer} are too slow to reach each other. Quit, and start afresh."
+    return "{inner} and {outer} are too slow to reach each other. E ends the round."
   }
 
   is_too_slow =

@@ -57,8 +57,7 @@ fn worn_line(by_earth: Int, by_mars: Int) -> Line {
 test "the player is told when two neighbors are past reviving" {
   var mail = worn_line(12, 12)
   if each(false, true) { mail.switch_pouch() }
-  expect advice_for(mail)
-    == "Earth and Mars are too slow to reach each other. Quit, and start afresh."
+  expect advice_for(mail) == "Earth and Mars are too slow to reach each other. E ends the round."
 }
 
 // A slow model: whether a pouch from the tip, let go at any degree of a turn, comes within 250 km
@@ -84,7 +83,7 @@ test "the advice says to wait only if that can help, and to give up only if noth
   (out, back) = (ever_reaches(aim.thrower, aim.catcher), ever_reaches(aim.catcher, aim.thrower))
   words = advice_for(mail)
   expect out or not words.contains("F hurries")
-  expect words.contains("Quit") == (not out and not back)
+  expect words.contains("E ends the round") == (not out and not back)
 }
 
 test "a catch and a miss are reported with their readings" {

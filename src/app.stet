@@ -12,7 +12,7 @@ pub const frame_time = 30ms
 pub type Pace = running | paused | hurrying(until: Size)
 
 // Time stands still while a dialog is open.
-pub type Dialog = help | confirm_return
+pub type Dialog = help | confirm_return | confirm_end
 
 pub type Command =
   | slide(Way)
@@ -22,6 +22,7 @@ pub type Command =
   | pause
   | step
   | next_card
+  | end_round
   | next_round
   | open(Dialog)
   | close_dialog
@@ -106,7 +107,7 @@ pub fn App.obey(edit self, command: Command) {
   claim if old @game.line.activity is :flying(flight)
       and not old @game.is_over
       and command is not :step {
-    @game == old @game or (command is :next_card and flight.cargo is :card)
+    @game == old @game or (command is :next_card | :end_round and flight.cargo is :card)
   }
 
   match command {
@@ -134,10 +135,13 @@ pub fn App.obey(edit self, command: Command) {
       @tick()
     }
     :next_card | :open(:confirm_return) if @game.line.is_parcel_flying() => {
-      @news = advice.wait_for_parcel()
+      @news = advice.wait_for_parcel("The card can't be returned")
     }
-    :next_card => {
-      @game.post_next_card()
+    :end_round | :open(:confirm_end) if @game.line.is_parcel_flying() => {
+      @news = advice.wait_for_parcel("The round can't be ended")
+    }
+    :next_card | :end_round => {
+      if command is :end_round { @game.end_round() } else { @game.post_next_card() }
       if @game.report() is some(report) { @printouts.push(:report(report)) }
       (@pace, @news, @dialog) = (:running, none, none)
     }

@@ -115,7 +115,7 @@ pub type Game {
   claim every method { (old @deliveries).is_prefix_of(@deliveries) }
 
   // Aiming and throwing change nothing that's written on the card, nor the streak.
-  claim every method except [tick, post_next_card] {
+  claim every method except [tick, post_next_card, end_round] {
     @card == old @card and @streak == old @streak and @is_over == old @is_over
   }
 
@@ -191,11 +191,19 @@ pub fn Game.post_next_card(edit self) {
       and @card.birthday == @line.now / 100 + max(100 - 5 * @streak, 75)
   }
 
+  if @card.is_last() or @is_over { return @end_round() }
   if @line.activity is not :delivered { @streak = 0 }
-  if @card.is_last() { @is_over = true }
-  if @is_over { return }
   @line.post_card()
   @card = new_card(@card.number + 1, day_of(@line.now), @streak)
+}
+
+// Every card that hasn't been delivered counts as returned.
+pub fn Game.end_round(edit self) {
+  claim @is_over and @line == old @line and @card == old @card and @deliveries == old @deliveries
+  claim @streak == if @line.activity is :delivered { old @streak } else { 0 }
+
+  if @line.activity is not :delivered { @streak = 0 }
+  @is_over = true
 }
 
 pub fn Game.slide(edit self, way: Way) { @line.slide(way) }

@@ -54,6 +54,7 @@ fn show_game(edit state: App) {
   match state.dialog {
     some(:help) => help_dialog(edit state)
     some(:confirm_return) => return_dialog(edit state)
+    some(:confirm_end) => end_dialog(edit state)
     none => if state.game.report() is some(ended) {
       report_dialog(edit state, ended)
     } else if state.game.delivery() is some(delivery) {
@@ -91,6 +92,7 @@ fn handle_keys(edit state: App) {
   if is_letter_pressed('p') { state.obey(:pause) }
   if ui.is_pressed(:char('.')) { state.obey(:step) }
   if is_letter_pressed('r') { state.obey(:open(:confirm_return)) }
+  if is_letter_pressed('e') { state.obey(:open(:confirm_end)) }
   if ui.is_pressed(:char('?')) { state.obey(:open(:help)) }
   if is_letter_pressed('q') { ui.quit() }
 }
@@ -141,6 +143,15 @@ fn return_dialog(edit state: App) {
     )
 
     if is_letter_pressed('y') { state.obey(:next_card) }
+    if is_letter_pressed('n') or ui.is_pressed(:escape) { state.obey(:close_dialog) }
+  })
+}
+
+fn end_dialog(edit state: App) {
+  dialog("End the round?", "Y ends it. N plays on.", () => {
+    ui.text("Every card that hasn't been delivered will count as returned.")
+    ui.text("The round's total will be {state.game.score().with_noun("point", "points")}.")
+    if is_letter_pressed('y') { state.obey(:end_round) }
     if is_letter_pressed('n') or ui.is_pressed(:escape) { state.obey(:close_dialog) }
   })
 }

@@ -87,7 +87,7 @@ test "each trail adds up its points, and the score is their sum" {
 test "a key that has no job changes nothing" {
   var player = Player.new()
   before = copy player.state.game
-  for key in "bceghijklmnostuvwxyzY0123456789,/\r".chars {
+  for key in "bcghijklmnostuvwxyzY0123456789,/\r".chars {
     _ = player.press("{key}")
     expect player.state.game == before and player.state.pace is :running
     expect player.state.dialog is none and not player.session.has_quit()
@@ -109,7 +109,7 @@ test "the picture follows the card to the next leg" {
 
 test "Q quits from a dialog, and from a terminal that's too small" {
   var player = Player.new()
-  (size, keys) = each(((80, 24), "?"), ((80, 24), "r"), ((40, 10), ""))
+  (size, keys) = each(((80, 24), "?"), ((80, 24), "r"), ((80, 24), "e"), ((40, 10), ""))
   player.session.resize(size)
   _ = player.screen()
   _ = player.press(keys + "q")
@@ -126,7 +126,8 @@ test "the help fits, and stops the clock" {
 }
 
 test "neither time nor the game's keys change anything in a dialog, and play goes on after it" {
-  (opens, closes) = each(("?", "\r"), ("?", "\x1b"), ("r", "n"), ("R", "\x1b"))
+  (opens, closes) =
+    each(("?", "\r"), ("?", "\x1b"), ("r", "n"), ("R", "\x1b"), ("e", "N"), ("E", "\x1b"))
   var player = Player.new()
   _ = player.press(each("", "f", " "))  // While aiming, hurrying or flying.
   _ = player.press(opens)
@@ -175,13 +176,14 @@ test "returning a card keeps the lost spin, the date and the angles, whatever th
   expect player.state.game.line.slings == left.slings and player.state.game.line.now == left.now
 }
 
-test "a parcel that was promised a catch gets it, even if R and Y are pressed as it flies" {
+test "a parcel that was promised a catch gets it, even if R or E, and Y, are pressed as it flies" {
   var player = Player.new()
   _ = player.press("dddddd ")
   while not player.state.game.line.is_aiming() { player.state.next_frame() }
   _ = player.press("\t")
   expect player.screen().contains(" 80%") and player.line_up().contains("NOW")
   expect player.press(" ry").contains("The card can't be returned while a parcel is on its way.")
+  expect player.press("ey").contains("The round can't be ended while a parcel is on its way.")
   expect player.watch(110).contains("Earth caught the parcel")
   expect player.state.game.line.slings[0].spin == 15_600
   expect player.press("ry").contains("Card 2")
@@ -267,4 +269,23 @@ test "without a seed, a new round has new angles" {
   first = player.state.game.line.slings
   expect player.press("ry".repeat(8) + "\r").contains("Card 1 of 8")
   expect player.state.game.line.slings != first
+}
+
+test "E asks, and then counts the undelivered cards as returned" {
+  var player = Player.new()
+  player.throw_all(first_card)
+  _ = player.press("\r")
+  player.throw_all(second_card)
+  _ = player.press("\r" + each("", " ", "\t"))  // With the card aimed or flying, or a parcel aimed.
+  before = copy player.state.game
+  expect player.press("e").contains("End the round?")
+  expect player.press("n").contains("Card 3 of 8") and player.state.game == before
+
+  ended = player.press("ey")
+  expect ended.contains("Grandma Thalassa          on time      10      194")
+  expect ended.contains("Uncle Proteus             on time      11      209")
+  expect ended.count("returned      0        0") == 6
+  expect ended.contains("Total                                          403")
+  expect ended.contains("1.  403  ← this round") and not ended.contains(" 2. ")
+  expect player.watch(5) == ended
 }
