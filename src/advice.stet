@@ -32,6 +32,10 @@ pub fn wait_for_parcel(refusal: Str) -> Run {
   Run { text: "{refusal} while a parcel is on its way.", style: palette.wary }
 }
 
+pub fn no_parcel() -> Run {
+  Run { text: "There's no parcel left for this sling.", style: palette.wary }
+}
+
 fn readings(gap: Gap) -> Text { "{gap.km} km and {gap.km_per_day} km/day off" }
 
 fn fault(nearest: Gap?) -> Text {

@@ -118,6 +118,7 @@ pub fn App.obey(edit self, command: Command) {
     }
     _ if @game.is_over => {}
     :slide(way) => @game.slide(way)
+    :switch_pouch if not @game.line.has_parcel[@game.line.stop] => @news = advice.no_parcel()
     :switch_pouch => @game.switch_pouch()
     :release => {
       if @game.line.aim() is not none { @news = none }

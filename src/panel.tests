@@ -29,7 +29,6 @@ test "the screen promises a catch exactly when letting go would give one" {
       if near.gap.strain() > 200 { continue }
 
       player.slide_to(notch)
-      if player.state.pace is :paused { player.state.obey(:pause) }  // A pause hides the advice.
       (is_caught, gap) = match player.outcome() {
         :caught(_, real) => (true, real)
         :missed(_, real) => (false, real else panic("it's a near miss"))
@@ -178,7 +177,6 @@ test "the mark that the advice names is on the screen, in the direction of its a
     for _ in 0..throws { player.waste_throw() }
     for _ in 0..12 {
       player.wait_until(player.state.game.line.now + 2 * ticks_per_day)
-      player.state.obey(:pause)  // A pause hides the advice.
       for notch in 11..=tip {
         player.slide_to(notch)
         screen = player.screen()

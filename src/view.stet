@@ -46,7 +46,11 @@ fn show_game(edit state: App) {
     ui.column(padding: (1, 0), () => {
       if state.news is some(news) { ui.label(news.text, style: news.style) } else { ui.label("") }
       ui.label(prompt(state))
-      ui.label(key_line, style: palette.muted)
+      if state.pace is :paused {
+        ui.label(paused_line)
+      } else {
+        ui.label(key_line, style: palette.muted)
+      }
     })
   })
 
@@ -75,13 +79,14 @@ fn centered(children: fn()) {
 
 fn prompt(state: App) -> Text {
   match state.pace {
-    :running => advice.next_move(state.game.line, state.timetable, state.game.card.is_last())
-    :paused => "Paused. P goes on, and . steps one tick. You can still slide and let go."
+    :running | :paused =>
+      advice.next_move(state.game.line, state.timetable, state.game.card.is_last())
     :hurrying(_) => "Hurrying to the next window. F stops."
   }
 }
 
 const key_line = "←→ slide  Space let go  Tab card/parcel  F hurry  P pause  ? help  Q quit"
+const paused_line = "Paused.  P go on  . step  ←→ slide  Space let go  Tab parcel  ? help  Q quit"
 
 fn handle_keys(edit state: App) {
   if ui.is_pressed(:left) or is_letter_pressed('a') { state.obey(:slide(:toward_hub)) }

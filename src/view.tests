@@ -23,6 +23,21 @@ test "Tab loads the parcel, and puts it back" {
   expect player.state.game.line.activity is :aiming_card
 }
 
+test "Tab says so when there's no parcel left" {
+  var player = Player.new()
+  expect not player.press("\t\t\t").contains("no parcel left")
+  player.waste_throw()
+  before = copy player.state.game
+  expect player.press("\t").contains("There's no parcel left") and player.state.game == before
+}
+
+test "a pause leaves the advice on the screen" {
+  var player = Player.new()
+  player.session.resize((80, 20))
+  screen = player.press("p")
+  expect screen.contains(paused_line) and screen.contains("Slide the card → to a ▲")
+}
+
 test "the screen shows the birthday, each sling's spin, the throw's cost and the limits of a catch" {
   var player = Player.new()
   screen = player.screen()
