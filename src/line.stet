@@ -1,9 +1,11 @@
 // The mail line: the chain of slings and the pouches on it. Everything that moves or changes a
 // sling is here. It knows nothing about the screen or about birthdays.
+part line_audit
+
 import random
 import ./meeting { Gap, Meeting, is_within_limits }
 import ./sling { Arm, Cargo, Notch, Planet, Seat, Sling, tip }
-import ./space { Motion, Vector, full_turn, ticks_per_day }
+import ./space { Motion, Vector, full_turn, meters_per_km, ticks_per_day }
 
 // A sling's position in the chain. Earth is 0.
 pub const last_stop = 5

@@ -1,3 +1,4 @@
+import arrays
 import math
 
 fn Line.spins(self) -> List<Int> { @slings.map(each_sling => Int(each_sling.spin)) }
@@ -219,4 +220,66 @@ test "a throw is caught, at its gentlest, if a model says so, on every leg and h
   }
 
   expect catches > 0 and misses > 0
+}
+
+test "a line is possible all through a catch, a tow and a lost parcel, however worn" {
+  set_time_limit(120s)
+  var line = line_with_second_card(1)
+  if each(false, true) { line.switch_pouch() }
+  match each(0..4) {
+    0 => _ = line.line_up()
+    1 => line.slide_to(1)
+    2 => line.slide_to(tip)
+    else => line.slings[0] = worn(:earth, 0, 60)  // It has stopped.
+  }
+
+  line.release()
+  var was = copy line
+  while not line.is_aiming() {
+    // A check replays the flight, so this looks at some ticks, and on both sides of each event.
+    if line.now % 23 == 0 or not (line.activity is :flying(_)) { expect line.is_possible(2) }
+    was = line
+    if line.tick() is not none { expect was.is_possible(2) }
+  }
+
+  expect line.is_possible(2)
+}
+
+test "a flight that no throw could have led to is impossible" {
+  var line = line_with_second_card(1)
+  if each(false, true) { line.switch_pouch() }
+  best = line.line_up()
+  line.release()
+  for _ in 0..100 { _ = line.tick() }
+  expect line.is_possible(2)
+
+  :flying(flight) = edit line.activity else panic("it's still flying")
+  match each(0..7) {
+    0 => flight.pouch.position.x += 1
+    1 => flight.pouch.velocity.y = Int.max_value()
+    2 => flight.age += 1
+    3 => flight.age = 1 << 56
+    4 => flight.meeting = none
+    5 => flight.meeting = Meeting { ..best, gap: Gap { km: 0, km_per_day: 0 } }
+    else =>
+      line.slings = arrays.map(line.slings, turning => Sling.new(turning.planet, turning.angle))
+  }
+
+  expect not line.is_possible(2)
+}
+
+test "a spare parcel, an endless tow and the end of time are impossible" {
+  var line = Line.new(1)
+  expect line.is_possible(1)
+  match each(0..7) {
+    0 => line.parcels_caught[0] = 1
+    1 => line.has_parcel[last_stop] = true
+    2 => line.has_parcel[1] = false
+    3 => line.activity = :reeling(Seat { arm: :second, notch: tip })
+    4 => line.activity = :towing(Tow { from: Vector { x: 0, y: 0 }, ticks_done: tow_ticks })
+    5 => line.activity = :towing(Tow { from: Vector { x: Int.min_value(), y: 0 }, ticks_done: 0 })
+    else => line.now = 1 << 56
+  }
+
+  expect not line.is_possible(1)
 }

@@ -41,6 +41,11 @@ pub fn Sling.after(self, ticks: Size) -> Sling {
   Sling { ..self, angle: (@angle + @spin * ticks) % full_turn }
 }
 
+// Returns the sling as it was this many ticks ago, if nothing has been thrown or caught since.
+pub fn Sling.before(self, ticks: Size) -> Sling {
+  Sling { ..self, angle: (@angle - @spin * ticks).floor_mod(full_turn) }
+}
+
 // This is `start`, once it has turned at its spin for this many ticks.
 pub spec fn Sling.is_after(self, start: Sling, ticks: Int) -> Bool {
   @planet == start.planet
@@ -93,6 +98,15 @@ pub fn Sling.throw(edit self, cargo: Cargo, seat: Seat) -> Motion {
   thrown = @motion(seat)
   @spin -= (@spin * @drain_per_mille(cargo, seat.notch)).ceil_div(1000)
   thrown
+}
+
+// Returns the slings that such a throw might have drained to this one. A drain is rounded, so there
+// can be two.
+pub fn Sling.before_throw(self, cargo: Cargo, notch: Notch) -> List<Sling> {
+  least = (@spin * 1000).ceil_div(1000 - @drain_per_mille(cargo, notch))
+  var found = List<Sling>()
+  for spin in least..=min(least + 1, @planet.full_spin) { found.push(Sling { ..self, spin }) }
+  found
 }
 
 // The share of its spin that the sling loses by a throw, in thousandths. Like angular momentum, it

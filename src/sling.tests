@@ -64,3 +64,17 @@ test "a parcel costs little to throw, and least from Neptune" {
   _ = neptune.throw(:parcel, first_tip)
   expect uranus.spin == 11_931 and neptune.spin == 13_830
 }
+
+test "a throw can be traced back to the spin that it had, whatever that was" {
+  set_time_limit(120s)
+  (planet, cargo) =
+    each((Planet.mars, Cargo.card), (Planet.mars, Cargo.parcel), (Planet.neptune, Cargo.parcel))
+  for spin in 0..=planet.full_spin {
+    for notch in 1..=tip {
+      start = Sling { planet, angle: 5, spin }
+      var drained = copy start
+      _ = drained.throw(cargo, Seat { arm: :first, notch })
+      expect drained.after(700).before(700).before_throw(cargo, notch).has(start)
+    }
+  }
+}
