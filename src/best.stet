@@ -1,13 +1,17 @@
 // The best totals of the rounds that have ended.
+import json { Json }
 
 pub const places = 5
 
 // The highest comes first.
 pub type Best { pub readonly totals: List<Size> = [] }
   claim @totals.size <= places
+  // allow(slow-guard): there are at most five.
   claim every i in 0..@totals.size {
     every j in 0..i { @totals[j] >= @totals[i] }
   }
+
+pub Best is Json
 
 pub fn Best.new() -> Best { Best {} }
 

@@ -1,5 +1,8 @@
 // A round at the post office: cards, their birthdays, postmarks and points, on top of the mail
 // line.
+part game_snapshot
+
+import json { Json }
 import ./best { Best }
 import ./calendar { day_of }
 import ./line { Event, Line, Way, last_stop }

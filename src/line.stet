@@ -2,6 +2,7 @@
 // sling is here. It knows nothing about the screen or about birthdays.
 part line_audit
 
+import json { Json }
 import random
 import ./meeting { Gap, Meeting, is_within_limits }
 import ./sling { Arm, Cargo, Notch, Planet, Seat, Sling, tip }
@@ -66,6 +67,8 @@ pub type Line {
 
   // Each parcel winds once. Only a new card brings more of them.
   claim every method except [post_card] { @has_no_new_parcels_since(old self) }
+
+pub Line is Json
 
 // A pouch in flight will meet a free tip with just the gap that was forecast. It's still flying
 // after that instant only if the forecast was a miss.

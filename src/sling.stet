@@ -1,4 +1,5 @@
 // A sling is a cable that spins clockwise about a fixed hub, which divides it into two arms.
+import json { Json }
 import ./space { Angle, Motion, Vector, full_turn, meters_per_km, radian, ticks_per_day }
 
 // Neighbors have arms of different lengths, so that they turn at different rates and every pass
@@ -29,6 +30,8 @@ pub data Seat { arm: Arm, notch: Notch }
 
 pub type Sling { pub readonly planet: Planet, pub readonly angle: Angle, pub readonly spin: Spin }
   claim @spin <= @planet.full_spin
+
+pub Sling is Json
 
 pub fn Sling.new(planet: Planet, angle: Angle) -> Sling {
   Sling { planet, angle, spin: planet.full_spin }

@@ -1,0 +1,95 @@
+import random
+import ./app { App, Command }
+import ./player { Player, first_card, second_card }
+
+// A second round, with two cards delivered, one returned, and the fourth in flight.
+fn game_in_play() -> Game {
+  var player = Player.new()
+  _ = player.press("ey\r")
+  player.throw_all(first_card)
+  _ = player.press("\r")
+  player.throw_all(second_card)
+  _ = player.press("\rry ...")
+  player.state.game
+}
+
+test "a save that's cut short, or has any one byte changed, is refused" {
+  game = game_in_play()
+  saved = encode(game)
+  expect decode(saved) == game
+  for at in 0..saved.size {
+    flaw: Flaw = if at < label.size { :not_a_save } else { :damaged }
+    expect decode(saved[..at]) fails e and e == flaw
+    var changed = copy saved
+    changed[at] ^= 1
+    expect decode(changed) fails e and e == flaw
+  }
+}
+
+test "a state that the rules forbid is refused, though its checksum is right" {
+  body = json.encode(game_in_play().snapshot())
+  for (right, wrong) in [
+    (`"planet":"neptune","angle"`, `"planet":"uranus","angle"`),
+    (`"spin":13900`, `"spin":13901`),
+    (`"stop":0`, `"stop":1`),
+    (`"parcels_caught":[0,`, `"parcels_caught":[4,`),
+    (`"age":3`, `"age":4`),
+    (`"number":4`, `"number":9`),
+    (`"number":4`, `"number":2`),
+    (`"number":4`, `"number":3`),  // With no card returned, the streak would have gone on.
+    (`"number":2`, `"number":1`),
+    (`"birthday":100`, `"birthday":101`),
+    (`"birthday":162`, `"birthday":163`),
+    (`"day":4,`, `"day":40,`),
+    (`"day":26,"streak"`, `"day":25,"streak"`),
+    (`"km":160`, `"km":251`),
+    (`"km":160`, `"km":-1`),
+    (`"tows":0`, `"tows":72057594037927936`),
+    (`"parcels_caught":0`, `"parcels_caught":7`),
+    (`"streak":2`, `"streak":3`),
+    (`"streak":0`, `"streak":1`),
+    (`"totals":[0]`, `"totals":[0,1]`),
+    (`"totals":[0]`, `"totals":[0,0,0,0,0,0]`),
+    (`"totals":[0]`, `"totals":[9999]`),
+    (`"is_over"`, `"lives":9,"is_over"`),
+  ] {
+    expect body.contains(right)
+    expect decode(with_header(body.bytes.replace_first(right, wrong))) fails :forbidden
+  }
+}
+
+// Returns a move for a player who mostly aims well, but also wastes throws, dawdles and gives up.
+fn next_command(app: App, edit rng: random.Rng) -> Command {
+  if app.game.is_over { return :next_round }
+  if app.game.delivery() is not none { return :next_card }
+  match rng.below(12_000) {
+    0 => return :next_card
+    1 if rng.below(4) == 0 => return :end_round
+    2..=3 => return :release
+    4..=12 => return :switch_pouch
+    else => {}
+  }
+
+  aim = app.game.line.aim() else return :step
+  match app.timetable.windows.first() {
+    some(next) if next.notch > aim.seat.notch => :slide(:toward_tip)
+    some(next) if next.notch < aim.seat.notch => :slide(:toward_hub)
+    some(next) if next.first <= app.game.line.now => :release
+    else => :step
+  }
+}
+
+test "wherever play leads, the save opens as the same game" {
+  set_time_limit(120s)
+  seed = each(0..4)
+  var app = App.new(seed), rng = random.new(seed)
+  for turn in 0..60_000 {
+    command = next_command(app, edit rng)
+    (news, was_aiming) = (copy app.news, app.game.line.is_aiming())
+    app.obey(command)
+    is_notable = command is not :step or app.news != news or app.game.line.is_aiming() != was_aiming
+    if is_notable or turn % 101 == 0 { expect decode(encode(app.game)) == app.game }
+  }
+
+  expect app.printouts.size > 3
+}
