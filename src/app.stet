@@ -33,12 +33,14 @@ pub type Printout = trail(Delivery) | report(Report)
 pub type App {
   pub readonly game: Game,
   pub readonly timetable: Timetable,
-  pub readonly pace: Pace = :running,
-  pub readonly dialog: Dialog? = :help,
+  pub readonly pace: Pace = :paused,
+  pub readonly dialog: Dialog? = none,
   pub readonly focus: Int,  // the x that the camera looks at
   pub readonly news: Run? = none,  // the outcome of the last throw
   tick_hundredths: Int = 0,  // the part of a tick that earlier frames have left over
   pub readonly printouts: List<Printout> = [],  // from this run alone
+  pub readonly is_save_due: Bool = false,
+  pub readonly save_failure: Text? = none,  // why the last save failed
   seed: Int?,  // for the angles of each new round, which are otherwise random
   rounds_replaced: Size = 0,  // Only claims read this.
 }
@@ -64,13 +66,33 @@ spec fn App.has_true_timetable(self) -> Bool {
   @timetable.is_true_of(@game.line.aim(), @game.line.now)
 }
 
+// Starts a first round, with the help open.
 pub fn App.new(seed: Int?) -> App {
-  claim result.has_true_timetable()
+  claim result.has_true_timetable() and result.is_save_due
 
-  game = new_round(seed, Best.new())
-  var app = App { game, timetable: Timetable.new(), focus: middle_of_leg(game), seed }
+  App {
+    ..App.resume(new_round(seed, Best.new()), seed),
+    pace: :running,
+    dialog: :help,
+    is_save_due: true,
+  }
+}
+
+pub fn App.resume(take game: Game, seed: Int?) -> App {
+  claim result.has_true_timetable()
+  claim result.game == old game and result.pace is :paused and result.dialog is none
+  claim result.printouts.is_empty()
+
+  focus = middle_of_leg(game)
+  var app = App { game, timetable: Timetable.new(), focus, seed }
   app.update_timetable()
   app
+}
+
+pub fn App.note_save(edit self, take failure: Text?) {
+  claim @game == old @game
+
+  (@is_save_due, @save_failure) = (false, failure)
 }
 
 fn new_round(seed: Int?, best: Best) -> Game { Game.new(seed else Random.below(1 << 32), best) }
@@ -114,14 +136,14 @@ pub fn App.obey(edit self, command: Command) {
     :next_round => if @game.report() is some(report) {
       @game = new_round(@seed, report.best)
       @rounds_replaced += 1
-      (@pace, @news, @dialog) = (:running, none, none)
+      (@pace, @news, @dialog, @is_save_due) = (:running, none, none, true)
     }
     _ if @game.is_over => {}
     :slide(way) => @game.slide(way)
     :switch_pouch if not @game.line.has_parcel[@game.line.stop] => @news = advice.no_parcel()
     :switch_pouch => @game.switch_pouch()
     :release => {
-      if @game.line.aim() is not none { @news = none }
+      if @game.line.aim() is not none { (@news, @is_save_due) = (none, true) }
       @game.release()
       @pace = :running
     }
@@ -144,7 +166,7 @@ pub fn App.obey(edit self, command: Command) {
     :next_card | :end_round => {
       if command is :end_round { @game.end_round() } else { @game.post_next_card() }
       if @game.report() is some(report) { @printouts.push(:report(report)) }
-      (@pace, @news, @dialog) = (:running, none, none)
+      (@pace, @news, @dialog, @is_save_due) = (:running, none, none, true)
     }
     :open(dialog) => @dialog = dialog
     :close_dialog => @dialog = none
@@ -193,7 +215,10 @@ fn App.tick(edit self) {
 
   event = @game.tick() else return
   @news = advice.report(event, @game.line)
-  if @game.delivery() is some(delivery) { @printouts.push(:trail(delivery)) }
+  if @game.delivery() is some(delivery) {
+    @printouts.push(:trail(delivery))
+    @is_save_due = true
+  }
 }
 
 fn App.update_timetable(edit self) { @timetable.update(@game.line.aim(), @game.line.now) }

@@ -4,29 +4,45 @@
 import cli
 import io
 import screen_io { ScreenIo }
+import system
 import terminal
 import extra/term_ui as ui
 import ./app { App }
 import ./report
+import ./save_file { Clash, SaveFile, Tenancy, Tenant }
+import ./save_format { Flaw }
 import ./trail
 import ./view
 
 // Fling a birthday card to Neptune along a chain of spinning space tethers.
 data Options {
-  seed: Int?,  // start each round with the slings at the angles that this number picks
+  seed: Int?,       // pick each new round's angles by this number; without --save, nothing is kept
+  save: cli.File?,  // keep the game in this file, and not in the usual place
 }
 
-Options is cli.Cli { seed as "--seed N" }
+Options is cli.Cli { seed as "--seed N", save as "--save FILE" }
 
 // How long the program has to finish after a signal such as SIGTERM.
 const time_to_stop = 5s
 
+// Practice has no file. A signal doesn't cut a save short.
+fn save(edit app: App, file: SaveFile?) {
+  app.note_save(if file is some(kept) { as_cleanup(() => kept.save(app.game)) } else { none })
+}
+
 // Takes over the terminal, runs the view until it ends, and then puts the terminal back.
-fn run_on_screen(edit app: App) -> ui.Ending {
+fn run_on_screen(edit app: App, file: SaveFile?) -> ui.Ending {
   (ending, received) = terminal.full_screen(time_to_stop, screen => with ScreenIo = screen.io() {
-    ui.run(edit app, (edit draft, edit provider) => with ui.View = edit provider {
-      view.show(edit draft)
+    stopped = ui.run(edit app, (edit draft, edit provider) => {
+      with ui.View = edit provider { view.show(edit draft) }
+
+      // The screen isn't painted until this returns, so it never shows a throw before its save.
+      if draft.is_save_due { save(edit draft, file) }
     })
+
+    // Signals are still caught here, and it doesn't matter whether the terminal has gone.
+    save(edit app, file)
+    stopped
   })
 
   // If a signal stopped the program, it exits by that signal once main has returned.
@@ -34,10 +50,12 @@ fn run_on_screen(edit app: App) -> ui.Ending {
   ending
 }
 
-fn main() -> u8 {
-  options = cli.read<Options>("slingshot") catch e { return cli.report(e) }
-  var app = App.new(options.seed)
-  ending = run_on_screen(edit app) catch e {
+fn complain(trouble: Str, file: SaveFile, reason: Str) {
+  Log.line(system.unquoted_line("slingshot: {trouble} {file.path.display()}: {reason}"))
+}
+
+fn play(take app: App, file: SaveFile?) -> u8 {
+  ending = run_on_screen(edit app, file) catch e {
     return io.report(1, "slingshot: can't use the terminal: {e}")
   }
 
@@ -49,8 +67,41 @@ fn main() -> u8 {
     }
   }
 
+  if file is some(kept) and app.save_failure is some(reason) {
+    complain("the game couldn't be saved in", kept, reason)
+  }
+
   match ending {
-    :quit => 0
+    :quit => if app.save_failure is none { 0 } else { 1 }
     :interrupted => 130  // as a shell reports Ctrl-C
+  }
+}
+
+fn play_from(file: SaveFile, seed: Int?) -> u8 {
+  saved = file.open() catch e {
+    reason: Text = match e {
+      Flaw(flaw) => flaw.reason
+      Clash(clash) => clash.reason
+      io.Error(error) => "{error.reason}"
+    }
+
+    complain("can't open", file, reason)
+    return 1
+  }
+
+  play(if saved is some(game) { App.resume(game, seed) } else { App.new(seed) }, file)
+}
+
+pub fn main() -> u8 {
+  options = cli.read<Options>("slingshot") catch e { return cli.report(e) }
+  with Tenancy = Tenant.new() {
+    if options.save is some(named) { return play_from(SaveFile.named(named), options.seed) }
+    if options.seed is some(seed) { return play(App.new(seed), none) }
+
+    usual = SaveFile.usual() catch e {
+      return io.report(1, "slingshot: there's nowhere to keep the game, so use --save FILE: {e}")
+    }
+
+    play_from(usual, none)
   }
 }

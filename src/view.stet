@@ -22,6 +22,7 @@ pub fn show(edit state: App) {
 
     // The frame timer isn't running here, so no days are lost.
     ui.text("The game waits for a terminal of at least {panel.width} by {fewest_rows}. Q quits.")
+    show_save_failure(state.save_failure)
     if is_letter_pressed('q') { ui.quit() }
   })
 }
@@ -44,6 +45,7 @@ fn show_game(edit state: App) {
     })
 
     ui.column(padding: (1, 0), () => {
+      show_save_failure(state.save_failure)
       if state.news is some(news) { ui.label(news.text, style: news.style) } else { ui.label("") }
       ui.label(prompt(state))
       if state.pace is :paused {
@@ -66,6 +68,12 @@ fn show_game(edit state: App) {
     } else {
       handle_keys(edit state)
     }
+  }
+}
+
+fn show_save_failure(failure: Text?) {
+  if failure is some(reason) {
+    ui.label("The game couldn't be saved: {reason}.", style: palette.bad)
   }
 }
 
@@ -102,11 +110,12 @@ fn handle_keys(edit state: App) {
   if is_letter_pressed('q') { ui.quit() }
 }
 
-// Draws a dialog, in which Q still quits.
-fn dialog(title: Str, keys: Str, children: fn()) {
+// Draws a dialog, in which Q still quits. It may cover the whole screen, so it repeats the news of
+// a failed save.
+fn dialog(title: Str, keys: Str, save_failure: Text?, children: fn()) {
   ui.dialog(title, title, width: :fixed(panel.width - 4), children: () => {
     children()
-    ui.label("")
+    if save_failure is none { ui.label("") } else { show_save_failure(save_failure) }
     ui.label(keys, style: palette.of_cargo(:card), align: :center)
     if is_letter_pressed('q') { ui.quit() }
   })
@@ -130,14 +139,14 @@ const help_text = """
   """
 
 fn help_dialog(edit state: App) {
-  dialog("Slingshot Birthday Mail", "Enter plays. Q quits.", () => {
+  dialog("Slingshot Birthday Mail", "Enter plays. Q quits.", copy state.save_failure, () => {
     for row in help_text.lines() { ui.label(row) }
     if ui.is_pressed(:enter) or ui.is_pressed(:escape) { state.obey(:close_dialog) }
   })
 }
 
 fn return_dialog(edit state: App) {
-  dialog("Return to sender?", "Y returns it. N keeps it.", () => {
+  dialog("Return to sender?", "Y returns it. N keeps it.", copy state.save_failure, () => {
     ui.text("{state.game.card.recipient()} will get no card, and your streak will end.")
     ui.text(
       if state.game.card.is_last() {
@@ -153,7 +162,7 @@ fn return_dialog(edit state: App) {
 }
 
 fn end_dialog(edit state: App) {
-  dialog("End the round?", "Y ends it. N plays on.", () => {
+  dialog("End the round?", "Y ends it. N plays on.", copy state.save_failure, () => {
     ui.text("Every card that hasn't been delivered will count as returned.")
     ui.text("The round's total will be {state.game.score().with_noun("point", "points")}.")
     if is_letter_pressed('y') { state.obey(:end_round) }
@@ -163,14 +172,14 @@ fn end_dialog(edit state: App) {
 
 fn trail_dialog(edit state: App, delivery: Delivery) {
   next = if delivery.card.is_last() { "shows the round's report" } else { "posts the next card" }
-  dialog("Delivered", "Enter {next}. Q quits.", () => {
+  dialog("Delivered", "Enter {next}. Q quits.", copy state.save_failure, () => {
     for runs in trail.rows(delivery) { ui.styled_text(runs, wraps: false, align: :center) }
     if ui.is_pressed(:enter) { state.obey(:next_card) }
   })
 }
 
 fn report_dialog(edit state: App, ended: Report) {
-  dialog("The round is over", "Enter starts a new round. Q quits.", () => {
+  dialog("The round is over", "Enter starts a new round. Q quits.", copy state.save_failure, () => {
     ui.column(padding: (8, 0), () => {
       for row in report.rows(ended) { ui.label(row.text, style: row.style) }
     })
