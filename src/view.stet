@@ -2,7 +2,9 @@
 import extra/term_ui as ui
 import ./advice
 import ./app { App, frame_time }
-import ./game { Delivery, Report }
+import ./game {
+  Delivery, Report, cards_per_round, late_points_per_star, points_per_star, points_per_streak,
+}
 import ./meeting { catch_km, catch_km_per_day }
 import ./palette
 import ./panel
@@ -121,21 +123,24 @@ fn dialog(title: Str, keys: Str, save_failure: Text?, children: fn()) {
   })
 }
 
+// This just fits a screen of 20 rows.
 const help_text = """
   Get the card ◆ to Neptune before the birthday, from sling to sling.
-
   A pouch flies off with the velocity of its place on the arm. The next
   tip catches it only within {catch_km} km, and {catch_km_per_day} km/day of its own velocity.
-  Slide it to a ▲, and let go when the aim turns green. Time slows down
-  as that comes up. A △ is a narrow window.
-
+  Slide it to a ▲ (a △ is narrow), and let go when the aim turns green.
   Every throw drains its sling, most of all from the tip, and the next
   card finds it that way. To win back {winding_percent}%, throw the parcel ■ inward
   from the next sling, to the arm that isn't holding the card.
 
+  A round has {cards_per_round} cards. One on time earns {points_per_star} points a star, 1 a day early,
+  and {points_per_streak} times its streak. A late one earns {late_points_per_star} a star, a returned one 0.
+  Each throw and quitting save the game, except in practice (just --seed).
+
     ← → or A D  slide the pouch        F  hurry to the next window
     Space       let go                 P  pause, and . steps one tick
     Tab         aim card or parcel     R  return the card to its sender
+    ?           show this help         E  end the round early
   """
 
 fn help_dialog(edit state: App) {

@@ -133,7 +133,11 @@ test "Q quits from a dialog, and from a terminal that's too small" {
 
 test "the help fits, and stops the clock" {
   var player = Player.new()
+  player.session.resize(each((80, 24), (80, 20)))
   screen = player.press("?")
+  expect ["10 points a star", "save the game", "E  end the round", "Enter plays"].all(
+    words => screen.contains(words)
+  )
   for row in help_text.lines() { expect screen.contains(row) }
   expect screen.contains("within 250 km, and 400 km/day") and screen.contains("win back 40%")
   _ = player.watch(10)
