@@ -48,6 +48,11 @@ pub type App {
 
   claim every method { @has_played_fair_since(old self) }
 
+  // A save falls due whenever a card or a round ends or begins, and stays due until it's tried.
+  claim every method except [note_save] {
+    if old @is_save_due or @stage() != (old self).stage() { @is_save_due }
+  }
+
   // The windows on the screen are never out of date. Each caller of `tick` updates them afterward.
   claim every method except [tick] { @has_true_timetable() }
 
@@ -60,6 +65,10 @@ pub spec fn App.has_played_fair_since(self, before: App) -> Bool {
       @game.line.has_paid_for_spin_since(before.game.line)
         and before.game.deliveries.is_prefix_of(@game.deliveries)
     }
+}
+
+spec fn App.stage(self) -> (Int, Int, Bool, Bool) {
+  (@rounds_replaced, @game.card.number, @game.line.activity is :delivered, @game.is_over)
 }
 
 spec fn App.has_true_timetable(self) -> Bool {
@@ -93,6 +102,7 @@ pub fn App.note_save(edit self, take failure: Text?) {
   claim @game == old @game
 
   (@is_save_due, @save_failure) = (false, failure)
+  @update_timetable()
 }
 
 fn new_round(seed: Int?, best: Best) -> Game { Game.new(seed else Random.below(1 << 32), best) }
@@ -123,6 +133,15 @@ pub fn App.obey(edit self, command: Command) {
     @game.line.activity is :flying(flight)
       and flight.pouch == aim.thrower.motion(aim.seat)
       and flight.meeting == aim.forecast(aim.seat.notch, 0)
+  }
+
+  // No pouch takes off, and no spin is lost, without a save falling due.
+  claim if @game.line.activity is :flying(_) and old @game.line.activity is not :flying(_) {
+    @is_save_due
+  }
+
+  claim every stop in 0..6 {
+    if @game.line.slings[stop].spin < (old @game.line.slings)[stop].spin { @is_save_due }
   }
 
   // Only time touches a pouch in flight, though a card can be returned to its sender.

@@ -23,6 +23,13 @@ pub fn decode(contents: [u8]) -> Game {
   Game.restore(saved) else fail Flaw.forbidden
 }
 
+// A save that opens gives exactly the game that was saved.
+pub fn reopens_unchanged(game: Game) -> Bool {
+  claim if succeeds { result }
+
+  decode(encode(game)) == game
+}
+
 fn with_header(body: [u8]) -> List<u8> { concat([header_of(body), "\n", body]) }
 
 fn header_of(body: [u8]) -> Text { "{label}{Int(crc.crc32(0, body)).hex(8)}" }

@@ -32,6 +32,8 @@ pub fn show(edit state: App) {
 const fewest_rows = 20
 
 fn show_game(edit state: App) {
+  claim state.has_played_fair_since(old state)
+
   centered(() => ui.canvas(height: :fixed(panel.route_rows), (edit frame) => {
     panel.draw_route(edit frame, state.game)
   }))
@@ -99,6 +101,8 @@ const key_line = "←→ slide  Space let go  Tab card/parcel  F hurry  P pause 
 const paused_line = "Paused.  P go on  . step  ←→ slide  Space let go  Tab parcel  ? help  Q quit"
 
 fn handle_keys(edit state: App) {
+  claim state.has_played_fair_since(old state)
+
   if ui.is_pressed(:left) or is_letter_pressed('a') { state.obey(:slide(:toward_hub)) }
   if ui.is_pressed(:right) or is_letter_pressed('d') { state.obey(:slide(:toward_tip)) }
   if ui.is_pressed(:char(' ')) { state.obey(:release) }
@@ -144,6 +148,8 @@ const help_text = """
   """
 
 fn help_dialog(edit state: App) {
+  claim state.has_played_fair_since(old state)
+
   dialog("Slingshot Birthday Mail", "Enter plays. Q quits.", copy state.save_failure, () => {
     for row in help_text.lines() { ui.label(row) }
     if ui.is_pressed(:enter) or ui.is_pressed(:escape) { state.obey(:close_dialog) }
@@ -151,6 +157,8 @@ fn help_dialog(edit state: App) {
 }
 
 fn return_dialog(edit state: App) {
+  claim state.has_played_fair_since(old state)
+
   dialog("Return to sender?", "Y returns it. N keeps it.", copy state.save_failure, () => {
     ui.text("{state.game.card.recipient()} will get no card, and your streak will end.")
     ui.text(
@@ -167,6 +175,8 @@ fn return_dialog(edit state: App) {
 }
 
 fn end_dialog(edit state: App) {
+  claim state.has_played_fair_since(old state)
+
   dialog("End the round?", "Y ends it. N plays on.", copy state.save_failure, () => {
     ui.text("Every card that hasn't been delivered will count as returned.")
     ui.text("The round's total will be {state.game.score().with_noun("point", "points")}.")
@@ -176,6 +186,8 @@ fn end_dialog(edit state: App) {
 }
 
 fn trail_dialog(edit state: App, delivery: Delivery) {
+  claim state.has_played_fair_since(old state)
+
   next = if delivery.card.is_last() { "shows the round's report" } else { "posts the next card" }
   dialog("Delivered", "Enter {next}. Q quits.", copy state.save_failure, () => {
     for runs in trail.rows(delivery) { ui.styled_text(runs, wraps: false, align: :center) }
@@ -184,6 +196,8 @@ fn trail_dialog(edit state: App, delivery: Delivery) {
 }
 
 fn report_dialog(edit state: App, ended: Report) {
+  claim state.has_played_fair_since(old state)
+
   dialog("The round is over", "Enter starts a new round. Q quits.", copy state.save_failure, () => {
     ui.column(padding: (8, 0), () => {
       for row in report.rows(ended) { ui.label(row.text, style: row.style) }
