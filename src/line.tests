@@ -1,4 +1,3 @@
-import arrays
 import math
 
 fn Line.spins(self) -> List<Int> { @slings.map(each_sling => Int(each_sling.spin)) }
@@ -261,8 +260,7 @@ test "a flight that no throw could have led to is impossible" {
     3 => flight.age = 1 << 56
     4 => flight.meeting = none
     5 => flight.meeting = Meeting { ..best, gap: Gap { km: 0, km_per_day: 0 } }
-    else =>
-      line.slings = arrays.map(line.slings, turning => Sling.new(turning.planet, turning.angle))
+    else => for edit turning in line.slings { turning = Sling.new(turning.planet, turning.angle) }
   }
 
   expect not line.is_possible(2)

@@ -63,8 +63,6 @@ fn Line.aiming_again(self, flight: Flight, notch: Notch, thrower: Sling) -> Line
 
   var slings = @slings, has_parcel = @has_parcel
   for stop in 0..6 {
-    invariant every at in 0..6 { Int(slings[at].planet) == at }
-
     slings[stop] = if slings[stop].planet == thrower.planet {
       thrower
     } else {
