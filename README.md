@@ -2,11 +2,13 @@
 
 A terminal game. Fling a birthday card from Earth to Neptune along a chain of six spinning cables,
 before the birthday comes. Every throw drains its sling, catching return mail winds it up again,
-and the next card finds the slings as you left them.
+and the next card finds the slings as you left them. A round has eight cards, and a score.
 
     stet build
-    tmp/main             # needs a UTF-8 terminal of at least 80 by 20
-    tmp/main --seed 5    # the same starting angles every time
+    tmp/main                       # needs a UTF-8 terminal of at least 80 by 20
+    tmp/main --save FILE           # keep the game in another file
+    tmp/main --seed 5              # practice: the same angles every round, and nothing is kept
+    tmp/main --seed 5 --save FILE  # those angles for each new round, and the game is kept
 
 ## How to play
 Slide the card ◆ along its arm to a ▲, which marks a notch whose throw can meet the next tip. Time
@@ -24,9 +26,23 @@ parcel ■ inward to it, in the same way. That takes days, so spread it over sev
 | F | Hurry to the next window |
 | P and . | Pause, and step one tick, for play without reflexes |
 | R | Return the card to its sender, and start the next |
+| E | End the round early, returning every undelivered card |
 | ? and Q | Help, and quit |
 
-Each delivery shows its postmark trail. All of them are printed again when you quit.
+A card that's on time earns 10 points a star, 1 for each day before the birthday, and 20 times the
+streak that includes it. A late one earns 2 a star, and a returned one nothing. Each delivery shows
+its postmark trail, which adds up its points. A round ends with a report and the five best totals,
+and Enter there starts a new one, at full spin. This run's trails and reports are printed again when
+you quit.
+
+## Saving
+The game is kept in `slingshot/game` under XDG_STATE_HOME, or else under `~/.local/state`. It's saved
+at each throw, whenever a card or a round ends or begins, and on Q, Ctrl-C, SIGTERM and SIGHUP. The
+next run opens paused, just where the last save was.
+
+A file that can't be read, is damaged, breaks the rules or is in use is left alone: the program says
+why, and exits with 1. If a save fails, the screen says so and play goes on. If the last one fails,
+that's said after the trails, and Q exits with 1.
 
 ## What's proved, and what's only tested
 The proofs reach from the slings up to the commands that the keys give. Which key gives which
@@ -44,27 +60,40 @@ numbers that the gauges and the help show, and, against a separate model, that a
 within the limits is caught, at its gentlest instant.
 
 **The forecast.** Proved: a throw is caught exactly when its forecast says so, at that instant and
-with those readings. Only time touches a pouch in flight, unless it's a card that you return. The
-aim's color is green exactly for such a throw. Every tick of every listed window is such a throw,
-and the list is never out of date. Only tested: that no window is left out, that NOW, the ▲ marks,
+with those readings. Only time touches a pouch in flight, unless it's a card that you return, by R
+or E. The aim's color is green exactly for such a throw. Every tick of every listed window is such a
+throw, and the list is never out of date. Only tested: that no window is left out, that NOW, the ▲ marks,
 the timing strip and the advice show them rightly, and where the aim and its ring are drawn. A
 forecast is for the tick that's on the screen, so a key that comes after the next frame may be too
 late.
 
 **Spin.** Proved: every throw slows its own sling, unless that has already stopped, and no other.
-Whatever keys are pressed, a sling gains spin only by catching a parcel, and at most 40% of full
-spin for each. A parcel winds once, and only a new card brings more. A delivery changes no spin, and
-posting or returning a card leaves the slings just as they were. How much a throw costs is only
-tested.
+Within a round, whatever keys are pressed, a sling gains spin only by catching a parcel, and at most
+40% of full spin for each. A parcel winds once, and only a new card brings more. A delivery changes
+no spin, and posting or returning a card leaves the slings just as they were. How much a throw costs
+is only tested.
 
 **Deliveries.** Proved: each is recorded once, with all six postmarks in order, and no key makes the
-game forget one. A postmark has the day and the readings of its catch. The stars for those readings,
-each later card's birthday and the streak follow NOTES.md. Only tested: the first card's birthday,
-the trail's text, and that each trail is shown at its delivery and printed after Q, Ctrl-C or SIGTERM.
+round forget one. A postmark has the day and the readings of its catch. The stars for those readings,
+each card's birthday and the streak follow NOTES.md. Only tested: the trail's text, and that each
+trail is shown at its delivery and printed once after Q, Ctrl-C or SIGTERM.
 
-**Time.** Proved: a frame changes nothing in the game during a pause, in a dialog or after a
-delivery. While you aim, no frame that's faster than usual reaches a window that's listed, and F
-never sets a slower pace. Only tested: that the game's keys do nothing in a dialog, that it waits
+**The round.** Proved: it has at most eight cards, and a card's points follow the rule above, given
+its stars. Nothing changes a round that's over. A new round starts only from a report, on Jan 1 at
+full spin, with just that report's best totals. Those are the earlier ones with this round's score
+put in at most once, in order and after any that it ties with. Only tested: adding up a card's stars
+and the round's points, the report's text, and that it's printed once.
+
+**Saving.** Proved: a save that opens gives exactly the game that was saved, and the next run starts
+from it, paused. A save falls due at each throw, and whenever a card or a round ends or begins. Only
+tested: that every save from real play does open, that a save which is due is written before the
+screen is painted, the save at each way of quitting, a kill or a power cut, the lock, failed saves,
+and that damaged files and forbidden states are refused. A file is checked for consistency, and not
+replayed, so someone who recomputes its checksum can still give themselves spin.
+
+**Time.** Proved: a frame changes nothing in the game during a pause, in a dialog, after a delivery
+or on a report. While you aim, no frame that's faster than usual reaches a window that's listed, and
+F never sets a slower pace. Only tested: that the game's keys do nothing in a dialog, that it waits
 while the terminal is too small, the slow motion, the tow, when a hurry ends, that no window is
 rushed through just after a flight or a tow, and that the terminal is put back.
 
@@ -73,7 +102,11 @@ check.
 
 ## Where things are
 - Rules: src/space.stet, sling.stet, meeting.stet, line.stet and game.stet, each built on the last.
+  best.stet ranks the totals.
 - Forecasts and pace: timetable.stet and app.stet.
-- Screen: view.stet has the keys and the layout, which holds scene, panel, advice and trail.
+- Screen: view.stet has the keys and the layout, which holds scene, panel, advice, trail and report.
+- Saving: save_file.stet has the file and its lock, and save_format.stet its bytes. What's read is
+  checked by game_snapshot.stet and line_audit.stet. saved/ records the layout.
 - Tests: each x.tests is beside its x.stet. player.tests presses keys and reads the screen for them.
+  runs.tests quits, kills and restarts the whole program on a simulated machine.
 - NOTES.md has the open questions and the smaller rules.
