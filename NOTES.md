@@ -1,11 +1,11 @@
 # Notes
 
 ## Open questions about the spec
-- Should each round under `--seed N` have angles of its own? A new round has "new angles", and the
-  seed "gives each new round's angles". It's taken to give the same ones each time, so that rounds
-  can be compared. The seed isn't saved, so a later run without it draws new rounds at random.
-- Does a round end when its eighth card arrives, or when its report shows? It's taken to end at the
-  report. So if you quit on the last trail, the next run has the report, and prints it.
+- What should S do while a parcel is on its way to the empty arm? The ticket allows any number of
+  swaps, but that one would break rule 3 or 4. So S is refused, with a message, from the throw of a
+  parcel that will be caught until it has been reeled in.
+- Should a swap be able to rescue a parcel that was thrown to miss? S works during that flight, but
+  the parcel still misses, as its gauges say, even if it passes the tip that the card has just left.
 
 ## Rules that must always hold
 1. A pouch that I let go leaves with exactly the velocity of its place on the arm, and flies straight.
@@ -22,12 +22,18 @@
 8. The score is the sum of the round's cards' points, and a round enters the best totals at most once.
 9. A save is never half written, and one that's unreadable, damaged, against the rules or in use is
    left as it is.
+10. A swap changes no sling's spin or angle, and neither the date nor the score.
+11. Two swaps at the same tick leave the game as it was.
+12. A game that was saved before there were swaps goes on as it would have.
 
 ## Other rules
 - Space is flat, with no gravity, and the hubs don't move. Sizes are a toy's, not the solar system's.
 - The speed difference of a catch is the pouch's speed as seen from the tip.
 - A sling has two opposite arms of 20 notches each. Only a tip catches, and only an empty arm's.
-- Sliding takes no time and no spin. Catching the card gives no spin either.
+- Sliding and swapping take no time and no spin. Catching the card gives no spin either.
+- S moves the card to the same notch of the opposite arm, even in a pause, which goes on. A parcel
+  that's being aimed stays in hand. A card that's flying, being towed or delivered is left alone.
+- Every new card starts at notch 14 of the same arm of Earth's sling, wherever the last one was.
 - A throw from the tip costs 20% of the sling's spin for a card, and 3% for a parcel. The cost falls
   with the square of the distance from the hub, and is rounded up.
 - Nothing winds Neptune's sling. It's heavy, so a parcel from its tip costs only 0.5%.
@@ -41,7 +47,7 @@
   worn almost to a stop can't be revived, and the game tells the player to end the round by E.
 - A card can be returned to its sender, or the round ended, at any time in play, except while a
   parcel is in flight. Every new card brings parcels, even after a return.
-- A missed card is towed back to its seat, which takes four days.
+- A missed card is towed back to the arm and the notch that threw it, which takes four days.
 - A card has 100 days, less 5 for each card in the streak, and at least 75. It's on time only if it
   arrives before the birthday. A late card can still be delivered, but ends the streak, as does
   returning a card to its sender.
@@ -52,6 +58,9 @@
 - F hurries time until any notch's window is within two days, or for 14 days if none comes. With one
   that near already, it only ends a pause. Time never runs faster than usual through a window.
 - The advice points to the next ▲ on the screen, and to a △ only if there's no ▲.
+- The advice and the line of keys are hidden under a trail or a report.
+- A round ends when its report shows. So if you quit on the last trail, the next run has the report.
+- The seed isn't saved, so a later run without it draws new rounds at random.
 - A first round is saved as it opens, so only the very first run starts with the help.
 - A run holds a lock on a file beside the save, such as `game.lock`, which stays there afterward.
 - The usual folder is made if it's missing, but the folder of a `--save` file isn't. If the lock or
