@@ -61,7 +61,9 @@ pub fn Timetable.update(edit self, aim: Aim?, now: Size) {
     return
   }
 
-  if not (@basis is some(kept) and kept.still_fits(current, now)) {
+  // A new round may have the same angles as the last, whose early windows have been dropped.
+  has_clock_gone_back = now + horizon < @scanned_to
+  if has_clock_gone_back or not (@basis is some(kept) and kept.still_fits(current, now)) {
     self = Timetable { basis: Basis { aim: current, since: now } }
   }
 

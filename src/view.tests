@@ -283,6 +283,13 @@ test "a new round keeps only the best totals, and five of them fit the smallest 
   expect not player.press("\r" + "ry".repeat(8)).contains("this round")
 }
 
+test "a new round has all its marks, even after one with the same angles and no throw" {
+  var player = Player.new()
+  opening = player.screen()
+  player.wait_until(600)
+  expect player.press("ey\r") == opening
+}
+
 test "without a seed, a new round has new angles" {
   var player = Player.new(none)
   first = player.state.game.line.slings
