@@ -93,3 +93,32 @@ test "wherever play leads, the save opens as the same game" {
 
   expect app.printouts.size > 3
 }
+
+// The program wrote this before there were swaps. Mars holds the card, and a parcel is on its way.
+const save_from_before_swaps = [
+  "slingshot 97f22d56\n",
+  `{"line":{"slings":[{"planet":"earth","angle":3705627,"spin":13603},`,
+  `{"planet":"mars","angle":5280474,"spin":18800},`,
+  `{"planet":"jupiter","angle":3187754,"spin":13594},`,
+  `{"planet":"saturn","angle":735465,"spin":16700},`,
+  `{"planet":"uranus","angle":1117160,"spin":12300},`,
+  `{"planet":"neptune","angle":483549,"spin":13900}],`,
+  `"now":1778,"stop":1,"card_seat":{"arm":"first","notch":20},`,
+  `"activity":{"flying":{"cargo":"parcel",`,
+  `"pouch":{"position":{"x":10753981,"y":-977267},"velocity":{"x":-13587,"y":73}},`,
+  `"age":3,"meeting":{"ticks":390,"arm":"second","gap":{"km":100,"km_per_day":335}}}},`,
+  `"has_parcel":[true,false,true,true,true,false],"parcels_caught":[0,0,0,0,0,0]},`,
+  `"card":{"number":1,"birthday":100,"postmarks":[{"planet":"earth","day":0},`,
+  `{"planet":"mars","day":4,"gap":{"km":160,"km_per_day":259}}],"tows":0,"parcels_caught":0},`,
+  `"deliveries":[],"streak":0,"is_over":false,"earlier_best":{"totals":[]}}`,
+]
+
+test "a game that was saved before there were swaps goes on as it did then" {
+  var player = Player.new()
+  player.state = App.resume(decode(save_from_before_swaps.join("")), none)
+  player.wait_until(2165)
+  expect player.screen().contains("Mars caught the parcel, 100 km and 335 km/day off")
+  player.throw_all([(15, 2495)])
+  expect player.screen().contains("Jupiter caught the card, 65 km and 296 km/day off.")
+  expect player.state.game.line.now == 2922
+}
