@@ -16,6 +16,7 @@ pub type Dialog = help | confirm_return | confirm_end
 
 pub type Command =
   | slide(Way)
+  | swap_arm
   | release
   | switch_pouch
   | hurry
@@ -159,6 +160,7 @@ pub fn App.obey(edit self, command: Command) {
     }
     _ if @game.is_over => {}
     :slide(way) => @game.slide(way)
+    :swap_arm => @game.swap_arm()
     :switch_pouch if not @game.line.has_parcel[@game.line.stop] => @news = advice.no_parcel()
     :switch_pouch => @game.switch_pouch()
     :release => {

@@ -211,6 +211,8 @@ pub fn Game.end_round(edit self) {
 
 pub fn Game.slide(edit self, way: Way) { @line.slide(way) }
 
+pub fn Game.swap_arm(edit self) { @line.swap_arm() }
+
 pub fn Game.switch_pouch(edit self) { @line.switch_pouch() }
 
 pub fn Game.release(edit self) { @line.release() }

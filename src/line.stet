@@ -213,6 +213,11 @@ fn slid(seat: Seat, way: Way) -> Seat {
   Seat { arm: seat.arm, notch }
 }
 
+// Moves the card through the hub to the same notch of the opposite arm.
+pub fn Line.swap_arm(edit self) {
+  if @is_aiming() { @card_seat.arm = @card_seat.arm.opposite() }
+}
+
 // Lets go of the pouch that's being aimed, if there is one.
 pub fn Line.release(edit self) {
   // The flight takes with it the forecast that was showing.

@@ -145,6 +145,20 @@ test "a trail and a report show again in the next run, and the total is listed o
   })
 }
 
+test "the next run finds the card on the arm that it was swapped to" {
+  on_machine(scene: () => {
+    first = launch("Enter plays")
+    marks = press(first, "\rps", "in 3.2 days").lines()[17..19].join("\n")
+    _ = quit(first)
+
+    second = launch("Paused.")
+    expect screen(second).contains(marks)
+    caught = press(second, keys_for(0, [(18, 322)], 664), "caught the card, 110 km and 93 km/day")
+    expect caught.lines()[2].starts_with(" ━━━━━━─ 83% ")
+    _ = quit(second)
+  })
+}
+
 test "a returned card and an ended round outlast a kill" {
   (keys, expected) = each(("", "Card 1 of 8"), ("\rry", "Card 2 of 8"), ("\rey", "this round"))
   on_machine(scene: () => {

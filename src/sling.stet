@@ -21,6 +21,10 @@ pub type Spin = Int where 0 <= it <= 20_000
 
 pub type Arm = first | second
 
+pub fn Arm.opposite(self) -> Arm {
+  if self is :first { :second } else { :first }
+}
+
 // An arm has evenly spaced notches, from the one beside the hub to the tip.
 pub const tip = 20
 pub type Notch = Int where 1 <= it <= tip

@@ -55,11 +55,12 @@ test "no window is left out, however worn the two slings are" {
 test "a timetable that's kept up agrees with a fresh one, whatever has happened" {
   var mail = Line.new(2), kept = Timetable.new()
   kept.follow(mail)
-  match each(0..5) {
+  match each(0..6) {
     0 => mail.switch_pouch()
     1 => mail.post_card()
     2 => mail.release()
     3 => mail = Line.new(3)  // The same spins, at other angles.
+    4 => mail.swap_arm()
     else => mail.slide(:toward_tip)
   }
 

@@ -105,6 +105,7 @@ fn handle_keys(edit state: App) {
 
   if ui.is_pressed(:left) or is_letter_pressed('a') { state.obey(:slide(:toward_hub)) }
   if ui.is_pressed(:right) or is_letter_pressed('d') { state.obey(:slide(:toward_tip)) }
+  if is_letter_pressed('s') { state.obey(:swap_arm) }
   if ui.is_pressed(:char(' ')) { state.obey(:release) }
   if ui.is_pressed(:tab) { state.obey(:switch_pouch) }
   if is_letter_pressed('f') { state.obey(:hurry) }

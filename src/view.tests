@@ -68,6 +68,8 @@ test "a delivery shows its trail, and Enter posts the next card to the same slin
   screen = player.watch(10)
   for row in trail.text(player.state.game.deliveries[0]).lines() { expect screen.contains(row) }
   expect player.press(" r").contains("HAPPY BIRTHDAY!")
+  delivered = copy player.state.game
+  expect player.press("s") == screen and player.state.game == delivered
   expect player.press("\r").contains("Card 2 of 8 for Uncle Proteus")
   expect player.state.game.line.slings == slings
 }
@@ -102,7 +104,7 @@ test "each trail adds up its points, and the score is their sum" {
 test "a key that has no job changes nothing" {
   var player = Player.new()
   before = copy player.state.game
-  for key in "bcghijklmnostuvwxyzY0123456789,/\r".chars {
+  for key in "bcghijklmnotuvwxyzY0123456789,/\r".chars {
     _ = player.press("{key}")
     expect player.state.game == before and player.state.pace is :running
     expect player.state.dialog is none and not player.session.has_quit()
@@ -151,7 +153,7 @@ test "neither time nor the game's keys change anything in a dialog, and play goe
   _ = player.press(each("", "f", " "))  // While aiming, hurrying or flying.
   _ = player.press(opens)
   before = copy player.state.game
-  for key in ["", ".", " ", "a", "d", "\t", "f", "p"] {
+  for key in ["", ".", " ", "a", "d", "s", "\t", "f", "p"] {
     _ = player.press(key)
     _ = player.watch(2)
     expect player.state.game == before
@@ -264,7 +266,7 @@ test "the last card's trail comes before the report, where only Enter changes an
   expect player.screen().contains("= 194 points") and not player.screen().contains("Total")
   expect player.press("\r").contains("the twins Sao and Neso    on time      10      194")
   ended = copy player.state.game
-  _ = player.press("ad \t.fprye?")
+  _ = player.press("ads \t.fprye?")
   expect player.watch(5).contains("1.  194  ← this round") and player.state.game == ended
 }
 

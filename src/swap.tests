@@ -1,0 +1,93 @@
+// These tests press S, and read the screen as a player does.
+import ./player { Player, Throw }
+import ./sling { Notch, tip }
+
+fn paused() -> Player {
+  var player = Player.new()
+  _ = player.press("p")
+  player
+}
+
+// Returns the first row of marks, as its label and then each mark with its notch.
+fn first_marks(screen: Str) -> Text {
+  row = screen.lines()[17].char_list()
+  var words = row[..14].map(shown => "{shown}").join("").trim() + ":"
+  for notch in 1..=tip {
+    if row.get(14 + 2 * notch) is some(mark) and mark != ' ' { words.add(" {mark}{notch}") }
+  }
+
+  words
+}
+
+fn Player.expect_catch(edit self, throw: Throw, tick: Size, news: Str) {
+  @throw_all([throw])
+  expect @state.game.line.now == tick and @screen().contains(news)
+}
+
+// Returns a sling's spin, as the screen shows it.
+fn Player.spin_shown(edit self, stop: Size) -> Text {
+  @screen().lines()[2].words().list()[2 * stop + 1]
+}
+
+test "S moves the card to the other arm, which has windows of its own, and the pause goes on" {
+  var player = paused()
+  before = player.screen()
+  screen = player.press(each("s", "S"))
+  expect screen.contains("Jan 1 ") and screen.contains("Paused.") and screen.count("100%") == 6
+  expect player.state.game.line.card_seat.notch == 14
+  expect first_marks(screen) == "in 3.2 days: △17 ▲18"
+  expect screen.lines()[3..16].find_where(row => row.contains("◆"))
+    != before.lines()[3..16].find_where(row => row.contains("◆"))
+
+  player.expect_catch((18, 322), 664, "Mars caught the card, 110 km and 93 km/day off.")
+  expect player.spin_shown(0) == "83%"
+}
+
+test "NOW, the gauges and the advice follow a swap at once, and a caught card can be swapped" {
+  var player = paused()
+  player.slide_to(16)
+  player.wait_until(118)
+  expect player.screen().contains("NOW")
+  away = player.press("s")
+  expect not away.contains("NOW") and not away.contains("Now!") and away.contains("distance wide")
+  back = player.press("s")
+  expect ["NOW", "Now!", " 160 / 250 km", " 259 / 400 km/day"].all(words => back.contains(words))
+  player.expect_catch((16, 118), 492, "Mars caught the card")
+
+  _ = player.press("s")
+  player.expect_catch((15, 657), 1089, "Jupiter caught the card, 124 km and 331 km/day off.")
+  expect player.spin_shown(1) == "88%"
+}
+
+test "a parcel stays in hand through a swap, and is aimed at the arm that the card has left" {
+  var player = paused()
+  player.throw_all([(16, 118)])
+  expect first_marks(player.press("\tdddddd")).starts_with("in 12.8 days:")
+  parcel = player.state.game.line.activity
+  expect first_marks(player.press("s")) == "in 8.3 days: △19 ▲20"
+  expect player.state.game.line.activity == parcel
+  expect parcel is :aiming_parcel(seat) and seat.notch == 20
+  player.expect_catch((20, 1326), 1667, "Mars caught the parcel, 53 km and 94 km/day off")
+}
+
+test "S leaves a flying or a towed card alone, and it comes back to the arm that threw it" {
+  var player = paused()
+  _ = player.press("s ")
+  expect player.spin_shown(0) == "90%"
+  (tick, doing) = each((100, "The card is away"), (400, "A tug is towing"))
+  player.wait_until(tick)
+  (screen, game) = (player.screen(), copy player.state.game)
+  expect screen.contains(doing) and player.press("s") == screen and player.state.game == game
+
+  player.wait_until(659)
+  expect not player.state.game.line.is_aiming()
+  player.wait_until(660)
+  expect player.state.game.line.is_aiming() and player.screen().contains("never came near a tip")
+  player.expect_catch((19, 805), 1168, "Mars caught the card, 130 km and 183 km/day off.")
+}
+
+test "a new card starts on the usual arm, wherever the last one was" {
+  var player = paused()
+  expect player.press("sry").contains("Card 2 of 8")
+  player.expect_catch((16, 118), 492, "Mars caught the card, 160 km and 259 km/day off.")
+}
