@@ -32,6 +32,10 @@ pub fn wait_for_parcel(refusal: Str) -> Run {
   Run { text: "{refusal} while a parcel is on its way.", style: palette.wary }
 }
 
+pub fn arm_taken() -> Run {
+  Run { text: "The card can't swap while the parcel needs the other arm.", style: palette.wary }
+}
+
 pub fn no_parcel() -> Run {
   Run { text: "There's no parcel left for this sling.", style: palette.wary }
 }

@@ -160,6 +160,7 @@ pub fn App.obey(edit self, command: Command) {
     }
     _ if @game.is_over => {}
     :slide(way) => @game.slide(way)
+    :swap_arm if @game.line.is_other_arm_taken() => @news = advice.arm_taken()
     :swap_arm => @game.swap_arm()
     :switch_pouch if not @game.line.has_parcel[@game.line.stop] => @news = advice.no_parcel()
     :switch_pouch => @game.switch_pouch()

@@ -70,15 +70,15 @@ pub type Line {
 
 pub Line is Json
 
-// A pouch in flight will meet a free tip with just the gap that was forecast. It's still flying
-// after that instant only if the forecast was a miss.
+// A pouch in flight will meet a tip with just the gap that was forecast, and if that's a catch, the
+// tip is free. It's still flying after that instant only if the forecast was a miss.
 pub spec fn Line.is_on_course(self) -> Bool {
   :flying(flight) = @activity else return true
   best = flight.meeting else return true
   if flight.age >= best.ticks { return not best.gap.allows_catch() }
 
   catcher = @slings[if flight.cargo is :card { @stop + 1 } else { @stop }]
-  (flight.cargo is :card or best.arm != @card_seat.arm)
+  (flight.cargo is :card or best.arm != @card_seat.arm or not best.gap.allows_catch())
     and best.is_due(best.ticks - flight.age, flight.pouch, catcher)
 }
 
@@ -213,9 +213,21 @@ fn slid(seat: Seat, way: Way) -> Seat {
   Seat { arm: seat.arm, notch }
 }
 
-// Moves the card through the hub to the same notch of the opposite arm.
+// Whether the arm opposite the card holds a parcel, or is going to catch the one in flight.
+pub fn Line.is_other_arm_taken(self) -> Bool {
+  match @activity {
+    :reeling(_) => true
+    :flying(flight) =>
+      flight.cargo is :parcel and flight.meeting is some(best) and best.gap.allows_catch()
+    else => false
+  }
+}
+
+// Moves the card through the hub to the same notch of the opposite arm, if that's free.
 pub fn Line.swap_arm(edit self) {
-  if @is_aiming() { @card_seat.arm = @card_seat.arm.opposite() }
+  if (@is_aiming() or @is_parcel_flying()) and not @is_other_arm_taken() {
+    @card_seat.arm = @card_seat.arm.opposite()
+  }
 }
 
 // Lets go of the pouch that's being aimed, if there is one.

@@ -266,6 +266,17 @@ test "a flight that no throw could have led to is impossible" {
   expect not line.is_possible(2)
 }
 
+test "a card can't have moved to the arm that a parcel is going to be caught by" {
+  var line = line_with_second_card(1)
+  if each(false, true) { line.swap_arm() }
+  line.switch_pouch()
+  forecast = line.line_up()
+  line.release()
+  expect line.is_possible(2)
+  line.card_seat.arm = forecast.arm
+  expect not line.is_possible(2)
+}
+
 test "a spare parcel, an endless tow and the end of time are impossible" {
   var line = Line.new(1)
   expect line.is_possible(1)

@@ -67,6 +67,7 @@ fn next_command(app: App, edit rng: random.Rng) -> Command {
     1 if rng.below(4) == 0 => return :end_round
     2..=3 => return :release
     4..=12 => return :switch_pouch
+    13..=24 => return :swap_arm
     else => {}
   }
 

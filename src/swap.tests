@@ -1,5 +1,6 @@
 // These tests press S, and read the screen as a player does.
 import ./player { Player, Throw }
+import ./save_format { decode, encode }
 import ./sling { Notch, tip }
 
 fn paused() -> Player {
@@ -90,4 +91,48 @@ test "a new card starts on the usual arm, wherever the last one was" {
   var player = paused()
   expect player.press("sry").contains("Card 2 of 8")
   player.expect_catch((16, 118), 492, "Mars caught the card, 160 km and 259 km/day off.")
+}
+
+test "S is refused from the throw of a parcel that will be caught until it has been reeled in" {
+  var player = paused()
+  player.throw_all([(16, 118)])
+  _ = player.press("\tdddddds")
+  player.wait_until(1326)
+  expect player.screen().contains("NOW")
+  _ = player.press(" p")
+  while not player.state.game.line.is_aiming() {
+    game = copy player.state.game
+    expect player.press("s").contains("The card can't swap while the parcel needs the other arm.")
+    expect player.state.game == game and player.state.pace is :paused
+    expect player.press(".").contains("Mars caught the parcel, 53 km") == (game.line.now == 1666)
+  }
+
+  arm = player.state.game.line.card_seat.arm
+  _ = player.press("s")
+  expect player.state.game.line.card_seat.arm != arm and player.state.game.card.parcels_caught == 1
+}
+
+// From notch 20, the parcel goes wide at tick 492, and just misses at 1320. At 1326 it's on course
+// for the tip of the arm that holds the card.
+test "S works while a parcel is on its way to a miss, which it still is, and the save opens" {
+  var player = paused()
+  player.throw_all([(16, 118)])
+  _ = player.press("\tdddddd")
+  (tick, keys) = each((492, " "), (1320, "s "), (1326, " "))
+  player.wait_until(tick)
+  _ = player.press(keys + "...")
+  var unswapped = copy player.state.game
+  _ = player.press("s")
+  expect player.state.game.line.card_seat.arm != unswapped.line.card_seat.arm
+
+  while unswapped.line.is_parcel_flying() {
+    if unswapped.line.now % 20 == 0 {
+      expect decode(encode(player.state.game)) == player.state.game
+    }
+
+    _ = unswapped.tick()
+    player.state.obey(:step)
+  }
+
+  expect player.press("s").contains("The parcel missed") and player.state.game == unswapped
 }
