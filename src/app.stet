@@ -34,6 +34,8 @@ pub type Printout = trail(Delivery) | report(Report)
 pub type App {
   pub readonly game: Game,
   pub readonly timetable: Timetable,
+  // The one from before the last swap. A new one wouldn't know how long a window had been open.
+  other_arm_timetable: Timetable = Timetable.new(),
   pub readonly pace: Pace = :paused,
   pub readonly dialog: Dialog? = none,
   pub readonly focus: Int,  // the x that the camera looks at
@@ -161,7 +163,10 @@ pub fn App.obey(edit self, command: Command) {
     _ if @game.is_over => {}
     :slide(way) => @game.slide(way)
     :swap_arm if @game.line.is_other_arm_taken() => @news = advice.arm_taken()
-    :swap_arm => @game.swap_arm()
+    :swap_arm => {
+      @game.swap_arm()
+      swap(edit @timetable, edit @other_arm_timetable)
+    }
     :switch_pouch if not @game.line.has_parcel[@game.line.stop] => @news = advice.no_parcel()
     :switch_pouch => @game.switch_pouch()
     :release => {

@@ -1,7 +1,8 @@
 // These tests press S, and read the screen as a player does.
 import ./player { Player, Throw }
 import ./save_format { decode, encode }
-import ./sling { Notch, tip }
+import ./sling { tip }
+import ./timetable { Timetable }
 
 fn paused() -> Player {
   var player = Player.new()
@@ -135,4 +136,27 @@ test "S works while a parcel is on its way to a miss, which it still is, and the
   }
 
   expect player.press("s").contains("The parcel missed") and player.state.game == unswapped
+}
+
+test "two swaps leave the game and the whole screen as they were, even late in a window" {
+  var player = paused()
+  _ = player.press(each("dd", "sdddd", "\tddddd"))
+  window = player.state.timetable.windows.first_where(found => not found.is_narrow())
+    else panic("there's no wide window")
+  for tick in window.first - 1..=window.last + 1 {
+    player.wait_until(tick)
+    (screen, game) = (player.screen(), copy player.state.game)
+    expect player.press("ss") == screen and player.state.game == game
+  }
+}
+
+test "the windows after a swap are the true ones, whatever has happened since the last swap" {
+  var player = paused()
+  player.wait_until(600)
+  _ = player.press("ss" + each("", " ", "\t", "\t ", "ry", "sry", "ey\r"))
+  player.wait_until(player.state.game.line.now + each(0, 1000, 3000))
+  _ = player.press("s")
+  var fresh = Timetable.new()
+  fresh.update(player.state.game.line.aim(), player.state.game.line.now)
+  expect player.state.timetable.windows == fresh.windows
 }
