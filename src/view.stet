@@ -97,8 +97,8 @@ fn prompt(state: App) -> Text {
   }
 }
 
-const key_line = "←→ slide  Space let go  Tab card/parcel  F hurry  P pause  ? help  Q quit"
-const paused_line = "Paused.  P go on  . step  ←→ slide  Space let go  Tab parcel  ? help  Q quit"
+const key_line = "←→ slide  S swap  Space let go  Tab parcel  F hurry  P pause  ? help  Q quit"
+const paused_line = "Paused. P go  . step  ←→ move  S swap  Space throw  Tab parcel  ? help  Q quit"
 
 fn handle_keys(edit state: App) {
   claim state.has_played_fair_since(old state)
@@ -143,15 +143,16 @@ const help_text = """
   Each throw and quitting save the game, except in practice (just --seed).
 
     ← → or A D  slide the pouch        F  hurry to the next window
-    Space       let go                 P  pause, and . steps one tick
-    Tab         aim card or parcel     R  return the card to its sender
-    ?           show this help         E  end the round early
+    S           swap the card's arm    P  pause, and . steps one tick
+    Space       let go                 R  return the card to its sender
+    Tab         aim card or parcel     E  end the round early
   """
 
 fn help_dialog(edit state: App) {
   claim state.has_played_fair_since(old state)
 
-  dialog("Slingshot Birthday Mail", "Enter plays. Q quits.", copy state.save_failure, () => {
+  keys = "Enter plays. ? brings this help back. Q quits."
+  dialog("Slingshot Birthday Mail", keys, copy state.save_failure, () => {
     for row in help_text.lines() { ui.label(row) }
     if ui.is_pressed(:enter) or ui.is_pressed(:escape) { state.obey(:close_dialog) }
   })

@@ -38,6 +38,14 @@ test "a pause leaves the advice on the screen" {
   expect screen.contains(paused_line) and screen.contains("Slide the card → to a ▲")
 }
 
+test "both lines of keys name S, and fit the smallest screen" {
+  var player = Player.new()
+  player.session.resize((80, 20))
+  _ = player.screen()
+  keys = player.press(each("", "p")).lines()[19]
+  expect keys.contains("  S swap  ") and keys.ends_with("? help  Q quit")
+}
+
 test "the screen shows the birthday, each sling's spin, the throw's cost and the limits of a catch" {
   var player = Player.new()
   screen = player.screen()
@@ -140,6 +148,8 @@ test "the help fits, and stops the clock" {
   expect ["10 points a star", "save the game", "E  end the round", "Enter plays"].all(
     words => screen.contains(words)
   )
+  expect screen.contains("S           swap the card's arm")
+    and screen.contains("? brings this help")
   for row in help_text.lines() { expect screen.contains(row) }
   expect screen.contains("within 250 km, and 400 km/day") and screen.contains("win back 40%")
   _ = player.watch(10)
