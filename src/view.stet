@@ -51,12 +51,7 @@ fn show_game(edit state: App) {
     ui.column(padding: (1, 0), () => {
       show_save_failure(state.save_failure)
       if state.news is some(news) { ui.label(news.text, style: news.style) } else { ui.label("") }
-      ui.label(prompt(state))
-      if state.pace is :paused {
-        ui.label(paused_line)
-      } else {
-        ui.label(key_line, style: palette.muted)
-      }
+      show_advice_and_keys(state)
     })
   })
 
@@ -87,6 +82,19 @@ fn centered(children: fn()) {
     ui.column(width: :fixed(panel.width), children: children)
     ui.spacer()
   })
+}
+
+// Under a trail or a report the two rows are blank, so that the picture stays where it was.
+fn show_advice_and_keys(state: App) {
+  is_in_play = not state.game.is_over and state.game.line.activity is not :delivered
+  ui.label(if is_in_play { prompt(state) } else { "" })
+  if not is_in_play {
+    ui.label("")
+  } else if state.pace is :paused {
+    ui.label(paused_line)
+  } else {
+    ui.label(key_line, style: palette.muted)
+  }
 }
 
 fn prompt(state: App) -> Text {

@@ -327,3 +327,20 @@ test "E asks, and then counts the undelivered cards as returned" {
   expect ended.contains("1.  403  ← this round") and not ended.contains(" 2. ")
   expect player.watch(5) == ended
 }
+
+test "the advice and the keys are hidden under a report or a trail, and come back after Enter" {
+  var player = Player.new()
+  rows = each(20, 24, 40)
+  player.session.resize((80, rows))
+  _ = player.screen()
+  if each(false, true) { player.throw_all(first_card) } else { _ = player.press("pey") }
+
+  // A run that opens here is paused, and so would have the other line of keys.
+  if each(false, true) { player.state = App.resume(player.state.game, 1) }
+  (screen, game) = (player.screen(), copy player.state.game)
+  expect ["Slide", "Delivered!", "←→", "Paused", "? help"].all(words => not screen.contains(words))
+  expect player.press("s") == screen and player.state.game == game
+
+  next = player.press("\r").lines()
+  expect next[rows - 2].contains("Slide the card") and next[rows - 1].contains(key_line)
+}
