@@ -147,11 +147,26 @@ pub fn App.obey(edit self, command: Command) {
     if @game.line.slings[stop].spin < (old @game.line.slings)[stop].spin { @is_save_due }
   }
 
-  // Only time touches a pouch in flight, though a card can be returned to its sender.
+  // A swap moves the card, and costs nothing: no spin, no days, no points and not the pause.
+  claim if command is :swap_arm and not old @game.is_over { @game.is_swap_of(old @game) }
+  claim if command is :swap_arm {
+    @game.line.slings == old @game.line.slings
+      and @game.today() == (old @game).today()
+      and @game.score() == (old @game).score()
+      and @pace == old @pace
+  }
+
+  // Only time touches a pouch in flight, though a card can be returned to its sender. It can also
+  // change arms while a parcel is on its way to a miss.
   claim if old @game.line.activity is :flying(flight)
       and not old @game.is_over
       and command is not :step {
-    @game == old @game or (command is :next_card | :end_round and flight.cargo is :card)
+    @game == old @game
+      or (command is :next_card | :end_round and flight.cargo is :card)
+      or (command is :swap_arm
+        and flight.cargo is :parcel
+        and not (flight.meeting?.gap.allows_catch() else false)
+        and @game.line.activity == old @game.line.activity)
   }
 
   match command {

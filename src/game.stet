@@ -211,7 +211,21 @@ pub fn Game.end_round(edit self) {
 
 pub fn Game.slide(edit self, way: Way) { @line.slide(way) }
 
-pub fn Game.swap_arm(edit self) { @line.swap_arm() }
+pub fn Game.swap_arm(edit self) {
+  claim @is_swap_of(old self)
+
+  @line.swap_arm()
+}
+
+pub spec fn Game.is_swap_of(self, before: Game) -> Bool {
+  @line.is_swap_of(before.line) and @snapshot() == Snapshot { ..before.snapshot(), line: @line }
+}
+
+pub proof fn two_swaps_cancel(before: Game, between: Game, after: Game) {
+  require between.is_swap_of(before), after.is_swap_of(between)
+
+  claim after == before
+}
 
 pub fn Game.switch_pouch(edit self) { @line.switch_pouch() }
 

@@ -225,9 +225,25 @@ pub fn Line.is_other_arm_taken(self) -> Bool {
 
 // Moves the card through the hub to the same notch of the opposite arm, if that's free.
 pub fn Line.swap_arm(edit self) {
+  claim @is_swap_of(old self)
+
   if (@is_aiming() or @is_parcel_flying()) and not @is_other_arm_taken() {
     @card_seat.arm = @card_seat.arm.opposite()
   }
+}
+
+// Only the card's arm differs from `before`, and it does just when there was a pouch to aim, or a
+// parcel on its way to a miss.
+pub spec fn Line.is_swap_of(self, before: Line) -> Bool {
+  is_free_to_move = match before.activity {
+    :aiming_card | :aiming_parcel(_) => true
+    :flying(flight) =>
+      flight.cargo is :parcel and not (flight.meeting?.gap.allows_catch() else false)
+    :towing(_) | :reeling(_) | :delivered => false
+  }
+
+  self == Line { ..before, card_seat: Seat { ..before.card_seat, arm: @card_seat.arm } }
+    and (@card_seat.arm != before.card_seat.arm) == is_free_to_move
 }
 
 // Lets go of the pouch that's being aimed, if there is one.
