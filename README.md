@@ -15,12 +15,16 @@ Slide the card ◆ along its arm to a ▲, which marks a notch whose throw can m
 slows as the moment comes up. Let go when the aim turns green. The gauges show how far the pouch
 would be from the tip, and how different its velocity, beside the limits of a catch.
 
+If the card's arm has just swung past, press S to move the card to the other one. That's free, and
+works while you aim a parcel too, but not once the parcel needs that arm for its catch.
+
 Outer notches are faster, but drain more spin. When a sling gets slow, press Tab and throw the
 parcel ■ inward to it, in the same way. That takes days, so spread it over several cards.
 
 | Key | |
 |-|-|
 | ← → or A D | Slide the pouch toward the hub or the tip |
+| S | Swap the card to the same notch of the opposite arm |
 | Space | Let go |
 | Tab | Aim the parcel in place of the card, or go back |
 | F | Hurry to the next window |
@@ -57,7 +61,7 @@ is at that angle, and how far from the hub, is only tested, since it takes a sin
 rounded readings are within those limits exactly when the true values are. A gauge is green only if
 its reading is within the limit that it's given. No two pouches are ever on one arm. Only tested: the
 numbers that the gauges and the help show, and, against a separate model, that a throw which comes
-within the limits is caught, at its gentlest instant.
+within the limits of a tip that was free at its release is caught, at its gentlest instant.
 
 **The forecast.** Proved: a throw is caught exactly when its forecast says so, at that instant and
 with those readings. Only time touches a pouch in flight, unless it's a card that you return, by R
@@ -66,6 +70,12 @@ throw, and the list is never out of date. Only tested: that no window is left ou
 the timing strip and the advice show them rightly, and where the aim and its ring are drawn. A
 forecast is for the tick that's on the screen, so a key that comes after the next frame may be too
 late.
+
+**Swapping.** Proved: a swap changes nothing in the game but the card's arm, so no spin, angle, date
+or score, and it doesn't end a pause. In a round that isn't over, it moves the card exactly when a
+pouch is being aimed or a parcel is on its way to a miss. Two swaps in a row leave the game as it
+was. Only tested: that the screen follows at once, and is the same again after two swaps, the arm
+that a towed or a new card has, and that a game saved before there were swaps goes on as it did.
 
 **Spin.** Proved: every throw slows its own sling, unless that has already stopped, and no other.
 Within a round, whatever keys are pressed, a sling gains spin only by catching a parcel, and at most
@@ -109,4 +119,5 @@ check.
   checked by game_snapshot.stet and line_audit.stet. saved/ records the layout.
 - Tests: each x.tests is beside its x.stet. player.tests presses keys and reads the screen for them.
   runs.tests quits, kills and restarts the whole program on a simulated machine.
+  swap.tests follows the S key from the keyboard to the screen.
 - NOTES.md has the open questions and the smaller rules.
