@@ -49,27 +49,27 @@ why, and exits with 1. If a save fails, the screen says so and play goes on. If 
 that's said after the trails, and Q exits with 1.
 
 ## What's proved, and what's only tested
-The proofs reach from the slings up to the commands that the keys give. Which key gives which
-command, and what's drawn where, is only tested.
+The proofs cover the game's rules during one run of the program. Which key does what, what's drawn
+where, and carrying a game over to the next run are only tested, except where it says so below.
 
 **Letting go.** Proved: a pouch leaves with exactly the position and velocity of its place on the
 arm, and flies straight. That velocity is the spin times the distance from the hub, at right angles
 to the arm, to within one meter a tick, and each sling's angle moves on by its spin. Where a notch
 is at that angle, and how far from the hub, is only tested, since it takes a sine.
 
-**Catching.** Proved: a pouch is caught only within 250 km and 400 km/day of a free tip, and the
-rounded readings are within those limits exactly when the true values are. A gauge is green only if
-its reading is within the limit that it's given. No two pouches are ever on one arm. Only tested: the
-numbers that the gauges and the help show, and, against a separate model, that a throw which comes
-within the limits of a tip that was free at its release is caught, at its gentlest instant.
+**Catching.** Proved: a pouch is caught only within 250 km and 400 km/day of a free tip, and rounding
+the readings never turns a catch into a miss, or a miss into a catch. A gauge is never green for a
+reading above its limit. No two pouches are ever on one arm. Only tested: that the gauges and the
+help show the right readings and limits, and that every throw which comes within the limits is
+caught, at its gentlest instant. The tip has to be free when you let go.
 
 **The forecast.** Proved: a throw is caught exactly when its forecast says so, at that instant and
-with those readings. Only time touches a pouch in flight, unless it's a card that you return, by R
-or E. The aim's color is green exactly for such a throw. Every tick of every listed window is such a
-throw, and the list is never out of date. Only tested: that no window is left out, that NOW, the ▲ marks,
-the timing strip and the advice show them rightly, and where the aim and its ring are drawn. A
-forecast is for the tick that's on the screen, so a key that comes after the next frame may be too
-late.
+with those readings, unless you return the card in flight, by R or E. The aim is green exactly when
+the forecast is a catch. The game also lists windows, which are the times to let go from each notch,
+and a throw at any tick of a listed window is caught. Only tested: that no window is left out, that
+NOW, the ▲ marks, the timing strip and the advice show them rightly, and where the aim and its ring
+are drawn. A forecast is for the tick that's on the screen, so unless you've paused, Space may come
+a tick too late.
 
 **Swapping.** Proved: a swap changes nothing in the game but the card's arm, so no spin, angle, date
 or score, and it doesn't end a pause. In a round that isn't over, it moves the card exactly when a
@@ -94,21 +94,22 @@ full spin, with just that report's best totals. Those are the earlier ones with 
 put in at most once, in order and after any that it ties with. Only tested: adding up a card's stars
 and the round's points, the report's text, and that it's printed once.
 
-**Saving.** Proved: a save that opens gives exactly the game that was saved, and the next run starts
-from it, paused. A save falls due at each throw, and whenever a card or a round ends or begins. Only
-tested: that every save from real play does open, that a save which is due is written before the
-screen is painted, the save at each way of quitting, a kill or a power cut, the lock, failed saves,
-and that damaged files and forbidden states are refused. A file is checked for consistency, and not
-replayed, so someone who recomputes its checksum can still give themselves spin.
+**Saving.** Proved: the game asks for a save at each throw, and whenever a card or a round ends or
+begins. If a save is unchanged and is accepted, it gives exactly the game that was saved, and going
+on from that game starts paused. Only tested: that the file is really written, before the screen
+shows the throw, and that the next run reads it, accepts it and goes on from it. So are the save at
+each way of quitting, a kill or a power cut, the lock, failed saves, and refusing a file that's
+damaged or breaks the rules. Someone who edits a save and recomputes its checksum can still give
+themselves spin.
 
-**Time.** Proved: a frame changes nothing in the game during a pause, in a dialog, after a delivery
-or on a report. While you aim, no frame that's faster than usual reaches a window that's listed, and
-F never sets a slower pace. Only tested: that the game's keys do nothing in a dialog, that it waits
-while the terminal is too small, the slow motion, the tow, when a hurry ends, that no window is
-rushed through just after a flight or a tow, and that the terminal is put back.
+**Time.** Proved: time doesn't pass by itself during a pause, in a dialog, after a delivery or on a
+report. While you aim, it never runs faster than usual into a listed window, and F never slows it
+down. Only tested: that the game's keys do nothing in a dialog, that it waits while the terminal is
+too small, the slow motion, the tow, when a hurry ends, that no window is rushed through just after
+a flight or a tow, and that the terminal is put back.
 
-Overflow and indexes are checked at run time, and the proofs say nothing of a call that fails such a
-check.
+It isn't proved that the program never panics. Overflow and indexes are checked as it runs, and the
+proofs say nothing of a key or a tick that fails such a check.
 
 ## Where things are
 - Rules: src/space.stet, sling.stet, meeting.stet, line.stet and game.stet, each built on the last.
