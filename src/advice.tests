@@ -1,3 +1,4 @@
+import ./player { Player, advice_on, marks }
 import ./sling { Seat, Sling }
 import ./space { full_turn }
 
@@ -127,4 +128,34 @@ test "a tired sling suggests its parcel, and the catch is reported" {
   }
 
   expect next_move(mail, windows) == "Reeling the parcel in..."
+}
+
+test "with no marks, the advice names the swap that saves the card" {
+  var player = Player.paused()
+  _ = player.press("\t")
+  player.throw_all([(14, 0), (12, 653), (17, 1313)])
+  player.wait_until(1973)
+  screen = player.screen()
+  expect screen.contains(" 79%") and marks(screen).is_empty()
+  expect advice_on(screen) == "Press S to swap the card's arm, for a window in 1.8 days."
+  expect marks(player.press("s"))[0].starts_with("in 1.8 days:")
+  player.expect_catch((19, 2154), 2531, "Mars caught the card, 240 km and 374 km/day off.")
+}
+
+test "the advice names a swap for a parcel too" {
+  var player = Player.paused()
+  screen = player.press("\ts")
+  expect marks(screen).is_empty()
+  expect advice_on(screen) == "Press S to swap the card's arm, for a window in 9.9 days."
+}
+
+test "the advice is to wait if neither arm has marks" {
+  var player = Player.paused()
+  player.throw_all([(20, 0)])
+  player.wait_until(660)
+  for keys in ["", "s"] {
+    screen = player.press(keys)
+    expect marks(screen).is_empty()
+    expect advice_on(screen) == "No window soon. F hurries time. Tab: wind it up with a parcel."
+  }
 }

@@ -16,6 +16,12 @@ pub fn Player.new(seed: Int? = 1) -> Player {
   player
 }
 
+pub fn Player.paused(seed: Int = 1) -> Player {
+  var player = Player.new(seed)
+  _ = player.press("p")
+  player
+}
+
 pub fn Player.frame(edit self) -> Frame {
   @session.render((edit provider) => with ui.View = edit provider { view.show(edit @state) })
 }
@@ -80,6 +86,11 @@ pub fn Player.throw_all(edit self, throws: [Throw]) {
   }
 }
 
+pub fn Player.expect_catch(edit self, throw: Throw, tick: Size, news: Str) {
+  @throw_all([throw])
+  expect @state.game.line.now == tick and @screen().contains(news)
+}
+
 // Throws the pouch wide from the tip, and waits until there's one to aim again.
 pub fn Player.waste_throw(edit self) {
   @slide_to(tip)
@@ -108,3 +119,18 @@ pub fn only_in(style: Style, frame: Frame) -> List<Text> {
       .join("")
   })
 }
+
+// Returns each row of marks, as its label and then each mark with its notch.
+pub fn marks(screen: Str) -> List<Text> {
+  screen.lines()[17..19].filter(row => not row.is_blank()).map(row => {
+    cells = row.char_list()
+    var words = cells[..14].map(shown => "{shown}").join("").trim() + ":"
+    for notch in 1..=tip {
+      if cells.get(14 + 2 * notch) is some(mark) and mark != ' ' { words.add(" {mark}{notch}") }
+    }
+
+    words
+  })
+}
+
+pub fn advice_on(screen: Str) -> Str { screen.lines()[22].trim() }

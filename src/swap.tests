@@ -1,30 +1,7 @@
 // These tests press S, and read the screen as a player does.
-import ./player { Player, Throw }
+import ./player { Player, marks }
 import ./save_format { decode, encode }
-import ./sling { tip }
 import ./timetable { Timetable }
-
-fn paused() -> Player {
-  var player = Player.new()
-  _ = player.press("p")
-  player
-}
-
-// Returns the first row of marks, as its label and then each mark with its notch.
-fn first_marks(screen: Str) -> Text {
-  row = screen.lines()[17].char_list()
-  var words = row[..14].map(shown => "{shown}").join("").trim() + ":"
-  for notch in 1..=tip {
-    if row.get(14 + 2 * notch) is some(mark) and mark != ' ' { words.add(" {mark}{notch}") }
-  }
-
-  words
-}
-
-fn Player.expect_catch(edit self, throw: Throw, tick: Size, news: Str) {
-  @throw_all([throw])
-  expect @state.game.line.now == tick and @screen().contains(news)
-}
 
 // Returns a sling's spin, as the screen shows it.
 fn Player.spin_shown(edit self, stop: Size) -> Text {
@@ -32,12 +9,12 @@ fn Player.spin_shown(edit self, stop: Size) -> Text {
 }
 
 test "S moves the card to the other arm, which has windows of its own, and the pause goes on" {
-  var player = paused()
+  var player = Player.paused()
   before = player.screen()
   screen = player.press(each("s", "S"))
   expect screen.contains("Jan 1 ") and screen.contains("Paused.") and screen.count("100%") == 6
   expect player.state.game.line.card_seat.notch == 14
-  expect first_marks(screen) == "in 3.2 days: △17 ▲18"
+  expect marks(screen)[0] == "in 3.2 days: △17 ▲18"
   expect screen.lines()[3..16].find_where(row => row.contains("◆"))
     != before.lines()[3..16].find_where(row => row.contains("◆"))
 
@@ -46,7 +23,7 @@ test "S moves the card to the other arm, which has windows of its own, and the p
 }
 
 test "NOW, the gauges and the advice follow a swap at once, and a caught card can be swapped" {
-  var player = paused()
+  var player = Player.paused()
   player.slide_to(16)
   player.wait_until(118)
   expect player.screen().contains("NOW")
@@ -62,18 +39,18 @@ test "NOW, the gauges and the advice follow a swap at once, and a caught card ca
 }
 
 test "a parcel stays in hand through a swap, and is aimed at the arm that the card has left" {
-  var player = paused()
+  var player = Player.paused()
   player.throw_all([(16, 118)])
-  expect first_marks(player.press("\tdddddd")).starts_with("in 12.8 days:")
+  expect marks(player.press("\tdddddd"))[0].starts_with("in 12.8 days:")
   parcel = player.state.game.line.activity
-  expect first_marks(player.press("s")) == "in 8.3 days: △19 ▲20"
+  expect marks(player.press("s"))[0] == "in 8.3 days: △19 ▲20"
   expect player.state.game.line.activity == parcel
   expect parcel is :aiming_parcel(seat) and seat.notch == 20
   player.expect_catch((20, 1326), 1667, "Mars caught the parcel, 53 km and 94 km/day off")
 }
 
 test "S leaves a flying or a towed card alone, and it comes back to the arm that threw it" {
-  var player = paused()
+  var player = Player.paused()
   _ = player.press("s ")
   expect player.spin_shown(0) == "90%"
   (tick, doing) = each((100, "The card is away"), (400, "A tug is towing"))
@@ -89,13 +66,13 @@ test "S leaves a flying or a towed card alone, and it comes back to the arm that
 }
 
 test "a new card starts on the usual arm, wherever the last one was" {
-  var player = paused()
+  var player = Player.paused()
   expect player.press("sry").contains("Card 2 of 8")
   player.expect_catch((16, 118), 492, "Mars caught the card, 160 km and 259 km/day off.")
 }
 
 test "S is refused from the throw of a parcel that will be caught until it has been reeled in" {
-  var player = paused()
+  var player = Player.paused()
   player.throw_all([(16, 118)])
   _ = player.press("\tdddddds")
   player.wait_until(1326)
@@ -116,7 +93,7 @@ test "S is refused from the throw of a parcel that will be caught until it has b
 // From notch 20, the parcel goes wide at tick 492, and just misses at 1320. At 1326 it's on course
 // for the tip of the arm that holds the card.
 test "S works while a parcel is on its way to a miss, which it still is, and the save opens" {
-  var player = paused()
+  var player = Player.paused()
   player.throw_all([(16, 118)])
   _ = player.press("\tdddddd")
   (tick, keys) = each((492, " "), (1320, "s "), (1326, " "))
@@ -139,7 +116,7 @@ test "S works while a parcel is on its way to a miss, which it still is, and the
 }
 
 test "two swaps leave the game and the whole screen as they were, even late in a window" {
-  var player = paused()
+  var player = Player.paused()
   _ = player.press(each("dd", "sdddd", "\tddddd"))
   window = player.state.timetable.windows.first_where(found => not found.is_narrow())
     else panic("there's no wide window")
@@ -151,7 +128,7 @@ test "two swaps leave the game and the whole screen as they were, even late in a
 }
 
 test "the windows after a swap are the true ones, whatever has happened since the last swap" {
-  var player = paused()
+  var player = Player.paused()
   player.wait_until(600)
   _ = player.press("ss" + each("", " ", "\t", "\t ", "ry", "sry", "ey\r"))
   player.wait_until(player.state.game.line.now + each(0, 1000, 3000))
