@@ -1,3 +1,4 @@
+import random
 import ./player { Player, advice_on, marks }
 import ./sling { Seat, Sling }
 import ./space { full_turn }
@@ -158,4 +159,36 @@ test "the advice is to wait if neither arm has marks" {
     expect marks(screen).is_empty()
     expect advice_on(screen) == "No window soon. F hurries time. Tab: wind it up with a parcel."
   }
+}
+
+fn keys_named(words: Str) -> List<Str> {
+  words.words().filter(word => word is "S" | "F" | "R" | "E")
+}
+
+test "wherever play leads, the advice names S alone just when only S would show marks" {
+  set_time_limit(120s)
+  seed = each(0..4)
+  var player = Player.paused(seed), rng = random.new(seed), kinds = Set<Bool>()
+  for _ in 0..60 {
+    player.wander(edit rng)
+    var twin = player.twin()
+    screen = twin.press(if rng.below(4) == 0 { "f" } else { "" })
+    words = advice_on(screen)
+    if not marks(screen).is_empty() {
+      expect not keys_named(words).has("S")
+      continue
+    }
+
+    swapped = marks(twin.press("s"))
+    if swapped.first() is some(row) {
+      (days, _) = row.cut(':')
+      expect keys_named(words) == ["S"] and words.ends_with("{days}.")
+    } else {
+      expect not keys_named(words).has("S")
+    }
+
+    kinds.add(swapped.is_empty())
+  }
+
+  expect kinds.size == 2
 }

@@ -1,5 +1,6 @@
 // A player for tests, who presses keys and reads the screen. A Session runs the view with no
 // terminal.
+import random
 import extra/term_ui as ui
 import extra/tui { Frame, Style }
 import ./app { App, frame_time }
@@ -99,10 +100,32 @@ pub fn Player.waste_throw(edit self) {
   while not @state.game.line.is_aiming() { @state.next_frame() }
 }
 
-// Presses Space in a copy of the game, and returns how that throw ends.
-pub fn Player.outcome(self) -> Event {
+// Makes one move of a careless player, after which there's a pouch to aim.
+pub fn Player.wander(edit self, edit rng: random.Rng) {
+  match rng.below(10) {
+    0 => @waste_throw()
+    1 => if @state.timetable.windows.first() is some(window) {
+      @throw_all([(window.notch, window.first)])
+    }
+    2 | 3 => _ = @press("\t")
+    4 | 5 => _ = @press("s")
+    else => @wait_until(@state.game.line.now + rng.below(400))
+  }
+
+  if @state.game.delivery() is not none { _ = @press("\r") }
+  while not @state.game.line.is_aiming() { @state.obey(:step) }
+}
+
+// Returns a copy of the game, in which to try a key.
+pub fn Player.twin(self) -> Player {
   var twin = Player { state: @state, session: ui.Session.new((80, 24)) }
   _ = twin.screen()
+  twin
+}
+
+// Presses Space in a copy of the game, and returns how that throw ends.
+pub fn Player.outcome(self) -> Event {
+  var twin = @twin()
   _ = twin.press(" ")
   var mail = copy twin.state.game.line
   expect mail.activity is :flying(_)
