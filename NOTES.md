@@ -25,6 +25,7 @@
 10. A swap changes no sling's spin or angle, and neither the date nor the score.
 11. Two swaps at the same tick leave the game as it was.
 12. A game that was saved before there were swaps goes on as it would have.
+13. The advice never tells me to hurry or give up while there are no marks and S would show some.
 
 ## Other rules
 - Space is flat, with no gravity, and the hubs don't move. Sizes are a toy's, not the solar system's.
@@ -58,6 +59,8 @@
 - F hurries time until any notch's window is within two days, or for 14 days if none comes. With one
   that near already, it only ends a pause. Time never runs faster than usual through a window.
 - The advice points to the next ▲ on the screen, and to a △ only if there's no ▲.
+- With no marks, if S would show some, the advice names S and the days of its first row, and no other
+  key. That goes for a parcel too, and during a hurry.
 - The advice and the line of keys are hidden under a trail or a report.
 - A round ends when its report shows. So if you quit on the last trail, the next run has the report.
 - The seed isn't saved, so a later run without it draws new rounds at random.

@@ -3,9 +3,9 @@ import extra/tui { Run }
 import ./line { Aim, Event, Line }
 import ./meeting { Gap, can_reach, catch_km, catch_km_per_day }
 import ./palette
-import ./panel { marked_passes }
+import ./panel { countdown, marked_passes }
 import ./sling { tip }
-import ./timetable { Timetable }
+import ./timetable { Timetable, Window }
 import ./trail
 
 // Describes an event, given the line as it is just afterward.
@@ -51,6 +51,10 @@ fn fault(nearest: Gap?) -> Text {
   }
 
   faults.join(", and ")
+}
+
+pub fn swap_for(window: Window, now: Size) -> Text {
+  "Press S to swap the card's arm, for a window {countdown(window, now)}."
 }
 
 pub fn next_move(mail: Line, windows: Timetable, is_last_card: Bool = false) -> Text {

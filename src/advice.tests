@@ -167,28 +167,30 @@ fn keys_named(words: Str) -> List<Str> {
 
 test "wherever play leads, the advice names S alone just when only S would show marks" {
   set_time_limit(120s)
-  seed = each(0..4)
-  var player = Player.paused(seed), rng = random.new(seed), kinds = Set<Bool>()
-  for _ in 0..60 {
-    player.wander(edit rng)
-    var twin = player.twin()
-    screen = twin.press(if rng.below(4) == 0 { "f" } else { "" })
-    words = advice_on(screen)
-    if not marks(screen).is_empty() {
-      expect not keys_named(words).has("S")
-      continue
-    }
+  var would_help = List<Bool>()
+  for seed in 0..4 {
+    var player = Player.paused(seed), rng = random.new(seed)
+    for _ in 0..60 {
+      player.wander(edit rng)
+      var twin = player.twin()
+      screen = twin.press(if rng.below(4) == 0 { "f" } else { "" })
+      words = advice_on(screen)
+      if not marks(screen).is_empty() {
+        expect not keys_named(words).has("S")
+        continue
+      }
 
-    swapped = marks(twin.press("s"))
-    if swapped.first() is some(row) {
-      (days, _) = row.cut(':')
-      expect keys_named(words) == ["S"] and words.ends_with("{days}.")
-    } else {
-      expect not keys_named(words).has("S")
-    }
+      swapped = marks(twin.press("s"))
+      if swapped.first() is some(row) {
+        (days, _) = row.cut(':')
+        expect keys_named(words) == ["S"] and words.ends_with("{days}.")
+      } else {
+        expect not keys_named(words).has("S")
+      }
 
-    kinds.add(swapped.is_empty())
+      would_help.push(not swapped.is_empty())
+    }
   }
 
-  expect kinds.size == 2
+  expect would_help.count(it => it) >= 10 and would_help.count(it => not it) >= 10
 }

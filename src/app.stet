@@ -5,7 +5,7 @@ import ./best { Best }
 import ./game { Delivery, Game, Report }
 import ./line { Way, last_stop }
 import ./space { ticks_per_day }
-import ./timetable { Timetable, horizon }
+import ./timetable { Timetable, Window, horizon }
 
 pub const frame_time = 30ms
 
@@ -34,7 +34,8 @@ pub type Printout = trail(Delivery) | report(Report)
 pub type App {
   pub readonly game: Game,
   pub readonly timetable: Timetable,
-  // The one from before the last swap. A new one wouldn't know how long a window had been open.
+  // It's kept through a swap, since a new one wouldn't know how long a window had been open. It's
+  // up to date only while `timetable` has no windows.
   other_arm_timetable: Timetable = Timetable.new(),
   pub readonly pace: Pace = :paused,
   pub readonly dialog: Dialog? = none,
@@ -76,6 +77,9 @@ spec fn App.stage(self) -> (Int, Int, Bool, Bool) {
 
 spec fn App.has_true_timetable(self) -> Bool {
   @timetable.is_true_of(@game.line.aim(), @game.line.now)
+    and if @timetable.windows.is_empty() {
+      @other_arm_timetable.is_true_of(@game.line.after_swap().aim(), @game.line.now)
+    }
 }
 
 // Starts a first round, with the help open.
@@ -263,7 +267,17 @@ fn App.tick(edit self) {
   }
 }
 
-fn App.update_timetable(edit self) { @timetable.update(@game.line.aim(), @game.line.now) }
+fn App.update_timetable(edit self) {
+  @timetable.update(@game.line.aim(), @game.line.now)
+  if @timetable.windows.is_empty() {
+    @other_arm_timetable.update(@game.line.after_swap().aim(), @game.line.now)
+  }
+}
+
+// Returns the first window that a swap would show, if there are none without one.
+pub fn App.window_by_swapping(self) -> Window? {
+  if @timetable.windows.is_empty() { @other_arm_timetable.windows.first() } else { none }
+}
 
 // A hurry ends early enough for the player to slide the pouch to the window.
 fn App.is_window_near(self) -> Bool {

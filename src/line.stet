@@ -232,6 +232,12 @@ pub fn Line.swap_arm(edit self) {
   }
 }
 
+pub fn Line.after_swap(self) -> Line {
+  var swapped = self
+  swapped.swap_arm()
+  swapped
+}
+
 // Only the card's arm differs from `before`, and it does just when there was a pouch to aim, or a
 // parcel on its way to a miss.
 pub spec fn Line.is_swap_of(self, before: Line) -> Bool {

@@ -102,10 +102,14 @@ fn draw_arm(edit frame: Frame, aim: Aim) {
   frame.put(notch_column(aim.seat.notch), 0, palette.mark(aim.cargo), palette.of_cargo(aim.cargo))
 }
 
+pub fn countdown(window: Window, now: Size) -> Text {
+  tenths = max(window.first - now, 0) * 10 / ticks_per_day
+  "in {tenths / 10}.{tenths % 10} days"
+}
+
 // Marks the notches that have a window on one swing of the arm. A slow swing can give one several.
 fn draw_pass(edit frame: Frame, row: Int, pass: [Window], now: Size) {
-  tenths = max(pass[0].first - now, 0) * 10 / ticks_per_day
-  frame.put(1, row, "in {tenths / 10}.{tenths % 10} days", palette.muted)
+  frame.put(1, row, countdown(pass[0], now), palette.muted)
   for window in pass {
     is_wide = pass.any(other => other.notch == window.notch and not other.is_narrow())
     (mark, style) = if is_wide { ("▲", palette.good) } else { ("△", palette.wary) }

@@ -98,6 +98,12 @@ fn show_advice_and_keys(state: App) {
 }
 
 fn prompt(state: App) -> Text {
+  // A swap is free, so it comes before any talk of waiting or giving up.
+  if state.window_by_swapping() is some(window) {
+    swap = advice.swap_for(window, state.game.line.now)
+    return if state.pace is :hurrying(_) { "Hurrying. {swap}" } else { swap }
+  }
+
   match state.pace {
     :running | :paused =>
       advice.next_move(state.game.line, state.timetable, state.game.card.is_last())
