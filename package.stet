@@ -5,4 +5,4 @@ limits src/main.stet
   may run nothing
   // The lock goes beside whichever file --save names, and no narrower line can say that.
   may edit anything
-  only src/save_file, test/run may use files
+  only src/save_file, test/run, test/frozen may use files
