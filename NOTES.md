@@ -55,7 +55,11 @@
 - A postmark has three stars if both readings were within half of their limits, and two if they were
   within three quarters.
 - Time stands still in a pause, in a dialog, on a trail or a report, and while the terminal is too
-  small. Letting go ends a pause.
+  small or is frozen. Letting go ends a pause.
+- A terminal is frozen once a frame has waited a second for it, and until it has taken that frame.
+  Keys that are typed meanwhile, even Q, wait for it too.
+- A signal saves a frozen game at once. If the terminal doesn't thaw in three more seconds, the
+  program ends by that signal, without printing the trails.
 - F hurries time until any notch's window is within two days, or for 14 days if none comes. With one
   that near already, it only ends a pause. Time never runs faster than usual through a window.
 - The advice points to the next ▲ on the screen, and to a △ only if there's no ▲.

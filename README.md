@@ -39,10 +39,16 @@ its postmark trail, which adds up its points. A round ends with a report and the
 and Enter there starts a new one, at full spin. This run's trails and reports are printed again when
 you quit.
 
+Once the terminal has refused output for a second, as a frozen ssh connection does, time stands still
+until it takes output again. The game can't know of a freeze while its output is still accepted, so
+days go on passing until the buffers on the way have filled. That's about a day on a local terminal,
+but can be many more through ssh, and never ends under a tmux or screen that keeps reading.
+
 ## Saving
 The game is kept in `slingshot/game` under XDG_STATE_HOME, or else under `~/.local/state`. It's saved
-at each throw, whenever a card or a round ends or begins, and on Q, Ctrl-C, SIGTERM and SIGHUP. The
-next run opens paused, just where the last save was.
+at each throw, whenever a card or a round ends or begins, and on Q, Ctrl-C, SIGTERM, SIGHUP, SIGINT
+and SIGQUIT. Those signals save even if the terminal is frozen. The next run opens paused, just where
+the last save was.
 
 A file that can't be read, is damaged, breaks the rules or is in use is left alone: the program says
 why, and exits with 1. If a save fails, the screen says so and play goes on. If the last one fails,
@@ -105,8 +111,8 @@ themselves spin.
 **Time.** Proved: time doesn't pass by itself during a pause, in a dialog, after a delivery or on a
 report. While you aim, it never runs faster than usual into a listed window, and F never slows it
 down. Only tested: that the game's keys do nothing in a dialog, that it waits while the terminal is
-too small, the slow motion, the tow, when a hurry ends, that no window is rushed through just after
-a flight or a tow, and that the terminal is put back.
+too small or frozen, the slow motion, the tow, when a hurry ends, that no window is rushed through
+just after a flight or a tow, and that the terminal is put back.
 
 It isn't proved that the program never panics. Overflow and indexes are checked as it runs, and the
 proofs say nothing of a key or a tick that fails such a check.
@@ -116,9 +122,11 @@ proofs say nothing of a key or a tick that fails such a check.
   best.stet ranks the totals.
 - Forecasts and pace: timetable.stet and app.stet.
 - Screen: view.stet has the keys and the layout, which holds scene, panel, advice, trail and report.
+  outbox.stet writes it to the terminal, and knows when that's frozen.
 - Saving: save_file.stet has the file and its lock, and save_format.stet its bytes. What's read is
   checked by game_snapshot.stet and line_audit.stet. saved/ records the layout.
 - Tests: each x.tests is beside its x.stet. player.tests presses keys and reads the screen for them.
   runs.tests quits, kills and restarts the whole program on a simulated machine.
-  swap.tests follows the S key from the keyboard to the screen.
+  swap.tests follows the S key from the keyboard to the screen. frozen.tests freezes the simulated
+  terminal, and test/frozen.stet a real one.
 - NOTES.md has the open questions and the smaller rules.

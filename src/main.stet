@@ -8,6 +8,7 @@ import system
 import terminal
 import extra/term_ui as ui
 import ./app { App }
+import ./outbox { Outbox, Unsent, time_to_stop }
 import ./report
 import ./save_file { Clash, SaveFile, Tenancy, Tenant }
 import ./save_format { Flaw }
@@ -22,27 +23,32 @@ data Options {
 
 Options is cli.Cli { seed as "--seed N", save as "--save FILE" }
 
-// How long the program has to finish after a signal such as SIGTERM.
-const time_to_stop = 5s
-
 // Practice has no file. A signal doesn't cut a save short.
 fn save(edit app: App, file: SaveFile?) {
   app.note_save(if file is some(kept) { as_cleanup(() => kept.save(app.game)) } else { none })
 }
 
-// Takes over the terminal, runs the view until it ends, and then puts the terminal back.
-fn run_on_screen(edit app: App, file: SaveFile?) -> ui.Ending {
-  (ending, received) = terminal.full_screen(time_to_stop, screen => with ScreenIo = screen.io() {
-    stopped = ui.run(edit app, (edit draft, edit provider) => {
-      with ui.View = edit provider { view.show(edit draft) }
+fn run_view(edit app: App, file: SaveFile?) -> ui.Ending {
+  ending = with ScreenIo = outbox.Queued {} {
+    ui.run(edit app, (edit draft, edit provider) => {
+      with ui.View = edit provider { view.show(edit draft, outbox.is_frozen()) }
 
       // The screen isn't painted until this returns, so it never shows a throw before its save.
       if draft.is_save_due { save(edit draft, file) }
     })
+  }
 
-    // Signals are still caught here, and it doesn't matter whether the terminal has gone.
-    save(edit app, file)
-    stopped
+  // Signals are still caught here, and it doesn't matter whether the terminal has gone or frozen.
+  save(edit app, file)
+  ending
+}
+
+// Takes over the terminal, runs the view until it ends, and then puts the terminal back.
+fn run_on_screen(edit app: App, file: SaveFile?) -> ui.Ending {
+  (ending, received) = terminal.full_screen(time_to_stop, screen => {
+    with ScreenIo = screen.io(), Outbox = Unsent.new() {
+      outbox.while_sending(() => run_view(edit app, file))
+    }
   })
 
   // If a signal stopped the program, it exits by that signal once main has returned.

@@ -14,13 +14,16 @@ import ./sling { winding_percent }
 import ./trail
 
 // This runs again after every key or timer, so it changes the state only inside a handler.
-pub fn show(edit state: App) {
+pub fn show(edit state: App, is_frozen: Bool = false) {
   // Whatever keys are pressed, a round's lost spin never returns for free, and no delivery is
   // forgotten.
   claim state.has_played_fair_since(old state)
 
+  // No time passes by itself behind a frozen terminal.
+  claim if is_frozen { App.next_frame never called }
+
   ui.with_size(children: (columns, rows) => {
-    if columns >= panel.width and rows >= fewest_rows { return show_game(edit state) }
+    if columns >= panel.width and rows >= fewest_rows { return show_game(edit state, is_frozen) }
 
     // The frame timer isn't running here, so no days are lost.
     ui.text("The game waits for a terminal of at least {panel.width} by {fewest_rows}. Q quits.")
@@ -31,7 +34,7 @@ pub fn show(edit state: App) {
 
 const fewest_rows = 20
 
-fn show_game(edit state: App) {
+fn show_game(edit state: App, is_frozen: Bool) {
   claim state.has_played_fair_since(old state)
 
   centered(() => ui.canvas(height: :fixed(panel.route_rows), (edit frame) => {
@@ -55,7 +58,7 @@ fn show_game(edit state: App) {
     })
   })
 
-  if ui.every("frame", frame_time) { state.next_frame() }
+  if ui.every("frame", frame_time) and not is_frozen { state.next_frame() }
   match state.dialog {
     some(:help) => help_dialog(edit state)
     some(:confirm_return) => return_dialog(edit state)
