@@ -1,6 +1,6 @@
 import random
 import ./player { Player, advice_on, marks }
-import ./sling { Seat, Sling }
+import ./sling { Notch, Seat, Sling }
 import ./space { full_turn }
 
 fn advice_for(mail: Line) -> Text {
@@ -193,4 +193,27 @@ test "wherever play leads, the advice names S alone just when only S would show 
   }
 
   expect would_help.count(it => it) >= 10 and would_help.count(it => not it) >= 10
+}
+
+fn Player.advice_at(edit self, notch: Notch) -> Text {
+  @slide_to(notch)
+  advice_on(@screen())
+}
+
+test "a △ beside a ▲ isn't lined up, and nor is a ▲ that comes after another" {
+  var player = Player.paused()
+  player.slide_to(16)
+  player.wait_until(118)
+  expect marks(player.press("s")) == ["in 2.0 days: △17 ▲18", "in 10.0 days: ▲16 △17"]
+  expect player.advice_at(each(16, 17)) == "Slide the card → to a ▲, to meet Mars's tip."
+  expect player.advice_at(18).starts_with("Lined up.")
+}
+
+test "a card that's caught at a △ is led to the ▲" {
+  var player = Player.paused()
+  _ = player.press("s")
+  player.throw_all([(18, 322)])
+  expect player.state.game.line.now == 664 and marks(player.screen())[0].ends_with("△20")
+  expect advice_on(player.screen()) == "Slide the card ← to a ▲, to meet Jupiter's tip."
+  expect player.advice_at(19).starts_with("Lined up.")
 }
