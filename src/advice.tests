@@ -217,3 +217,47 @@ test "a card that's caught at a △ is led to the ▲" {
   expect advice_on(player.screen()) == "Slide the card ← to a ▲, to meet Jupiter's tip."
   expect player.advice_at(19).starts_with("Lined up.")
 }
+
+// Returns the best mark on the screen, and the notches that have it in the first row that does.
+fn best_marks(screen: Str) -> (Text, List<Int>)? {
+  for mark in ["▲", "△"] {
+    row = marks(screen).first_where(shown => shown.contains(mark)) else continue
+    return (mark, row.words().filter_map(word => word.strip_prefix(mark)?.to_int()))
+  }
+
+  none
+}
+
+test "wherever play leads, the advice rests only at the best marks, and leads there from the rest" {
+  set_time_limit(120s)
+  var kinds = Set<(Text, Text)>()
+  for seed in 4..8 {
+    var player = Player.paused(seed), rng = random.new(seed)
+    for _ in 0..30 {
+      player.wander(edit rng)
+      var twin = player.twin()
+      if rng.below(4) == 0 and twin.state.timetable.windows.first() is some(window) {
+        twin.wait_until(window.first)
+      }
+
+      (mark, best) = best_marks(twin.screen()) else continue
+      aim = twin.state.game.line.aim() else panic("a pouch is being aimed")
+      for notch in 1..=tip {
+        words = twin.advice_at(notch)
+        if aim.forecast(notch, 0)?.gap.allows_catch() else false {
+          expect words == "Now! Press Space."
+        } else if best.has(notch) {
+          expect words.starts_with("Lined up.")
+        } else {
+          expect words.starts_with("Slide to a {mark}, or press Tab")
+            or (words.contains("← to a {mark}") and best.any(other => other < notch))
+            or (words.contains("→ to a {mark}") and best.any(other => other > notch))
+        }
+
+        kinds.add((mark, words.first_bytes(3)))
+      }
+    }
+  }
+
+  expect kinds.size == 6  // Each of the three kinds of advice, with a ▲ and without.
+}
