@@ -62,7 +62,8 @@
   program ends by that signal, without printing the trails.
 - F hurries time until any notch's window is within two days, or for 14 days if none comes. With one
   that near already, it only ends a pause. Time never runs faster than usual through a window.
-- The advice points to the next ▲ on the screen, and to a △ only if there's no ▲.
+- The advice says "Lined up" only at a ▲ in the first row that has one or, with no ▲ on the screen, at
+  a △ in the first row. From any other notch it points there, unless a throw would be caught now.
 - With no marks, if S would show some, the advice names S and the days of its first row, and no other
   key. That goes for a parcel too, and during a hurry.
 - The advice and the line of keys are hidden under a trail or a report.

@@ -70,16 +70,16 @@ pub fn next_move(mail: Line, windows: Timetable, is_last_card: Bool = false) -> 
 }
 
 fn while_aiming(aim: Aim, mail: Line, windows: Timetable, is_last_card: Bool) -> Text {
-  first = windows.windows.first() else return without_window(aim, mail, is_last_card)
+  if windows.windows.is_empty() { return without_window(aim, mail, is_last_card) }
   notch = aim.seat.notch
   if windows.is_open(notch, mail.now) { return "Now! Press Space." }
 
-  marked = windows.passes().first_items(marked_passes).flat_map(pass => copy pass)
-  if marked.any(window => window.notch == notch) {
+  best = best_windows(windows)
+  if best.any(window => window.notch == notch) {
     return "Lined up. Press Space when the green reaches the bar."
   }
 
-  target = marked.first_where(window => not window.is_narrow()) else first
+  target = best[0]
   mark = if target.is_narrow() { "△" } else { "▲" }
   if aim.cargo is :card and is_tired(aim) and mail.has_parcel[mail.stop] {
     return "Slide to a {mark}, or press Tab to wind {aim.thrower.planet.title} with a parcel first."
@@ -87,6 +87,17 @@ fn while_aiming(aim: Aim, mail: Line, windows: Timetable, is_last_card: Bool) ->
 
   arrow = if target.notch < notch { "←" } else { "→" }
   "Slide the {aim.cargo.name} {arrow} to a {mark}, to meet {aim.catcher.planet.title}'s tip."
+}
+
+// Returns the ▲ windows of the first row of marks that has any, or else the first row's △ ones.
+fn best_windows(windows: Timetable) -> List<Window> {
+  passes = windows.passes()
+  for pass in passes.first_items(marked_passes) {
+    wide = pass.filter(window => not window.is_narrow())
+    if not wide.is_empty() { return wide }
+  }
+
+  passes[0]
 }
 
 fn is_tired(aim: Aim) -> Bool { aim.thrower.spin * 100 < 75 * aim.thrower.planet.full_spin }
