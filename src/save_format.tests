@@ -1,6 +1,6 @@
 import random
 import ./app { App, Command }
-import ./player { Player, first_card, second_card }
+import ./player { Player, first_card, marks, second_card }
 
 // A second round, with two cards delivered, one returned, and the fourth in flight.
 fn game_in_play() -> Game {
@@ -122,4 +122,39 @@ test "a game that was saved before there were swaps goes on as it did then" {
   player.throw_all([(15, 2495)])
   expect player.screen().contains("Jupiter caught the card, 65 km and 296 km/day off.")
   expect player.state.game.line.now == 2922
+}
+
+// The program wrote this when S still worked while a parcel was on its way to a miss. The parcel
+// will pass the tip that the card has left, well within the limits.
+const save_after_swap_in_flight = [
+  "slingshot e1e63175\n",
+  `{"line":{"slings":[{"planet":"earth","angle":4278662,"spin":15600},`,
+  `{"planet":"mars","angle":3259619,"spin":18273},`,
+  `{"planet":"jupiter","angle":60787,"spin":13900},`,
+  `{"planet":"saturn","angle":4526365,"spin":16700},`,
+  `{"planet":"uranus","angle":3909260,"spin":12300},`,
+  `{"planet":"neptune","angle":3638849,"spin":13900}],`,
+  `"now":2005,"stop":0,"card_seat":{"arm":"second","notch":14},`,
+  `"activity":{"flying":{"cargo":"parcel",`,
+  `"pouch":{"position":{"x":5294883,"y":-863601},"velocity":{"x":-16040,"y":-1039}},`,
+  `"age":10,"meeting":{"ticks":333,"arm":"second","gap":{"km":2355,"km_per_day":3401}}}},`,
+  `"has_parcel":[false,true,true,true,true,false],"parcels_caught":[0,0,0,0,0,0]},`,
+  `"card":{"number":1,"birthday":100,"postmarks":[{"planet":"earth","day":0}],`,
+  `"tows":0,"parcels_caught":0},`,
+  `"deliveries":[],"streak":0,"is_over":false,"earlier_best":{"totals":[]}}`,
+]
+
+test "a game that was saved after a swap in flight opens where it was, and its parcel misses" {
+  saved = save_after_swap_in_flight.join("")
+  var player = Player.new()
+  player.state = App.resume(decode(saved), none)
+  expect player.state.game.line.now == 2005 and encode(player.state.game) == saved.bytes
+  for tick in [2006, 2327, 2328, 2330, 2387] {
+    player.wait_until(tick)
+    expect player.state.game.line.is_parcel_flying()
+    expect decode(encode(player.state.game)) == player.state.game
+  }
+
+  missed = player.press(".")
+  expect missed.contains("The parcel missed") and marks(missed)[0].starts_with("in 3.5 days:")
 }

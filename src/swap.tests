@@ -137,3 +137,19 @@ test "the windows after a swap are the true ones, whatever has happened since th
   fresh.update(player.state.game.line.aim(), player.state.game.line.now)
   expect player.state.timetable.windows == fresh.windows
 }
+
+test "S is refused until a badly thrown parcel is lost" {
+  var player = Player.paused()
+  _ = player.press("\tddddd")
+  player.wait_until(1995)
+  _ = player.press(" p")
+  for tick in [2005, 2387] {
+    player.wait_until(tick)
+    game = copy player.state.game
+    expect player.press("s").contains("can't swap") and player.state.game == game
+  }
+
+  missed = player.press(".")
+  expect missed.contains("The parcel missed") and marks(missed)[0].starts_with("in 1.4 days:")
+  expect marks(player.press("s"))[0].starts_with("in 3.5 days:")
+}
