@@ -160,17 +160,11 @@ pub fn App.obey(edit self, command: Command) {
       and @pace == old @pace
   }
 
-  // Only time touches a pouch in flight, though a card can be returned to its sender. It can also
-  // change arms while a parcel is on its way to a miss.
+  // Only time touches a pouch in flight, though a card can be returned to its sender.
   claim if old @game.line.activity is :flying(flight)
       and not old @game.is_over
       and command is not :step {
-    @game == old @game
-      or (command is :next_card | :end_round and flight.cargo is :card)
-      or (command is :swap_arm
-        and flight.cargo is :parcel
-        and not (flight.meeting?.gap.allows_catch() else false)
-        and @game.line.activity == old @game.line.activity)
+    @game == old @game or (command is :next_card | :end_round and flight.cargo is :card)
   }
 
   match command {

@@ -90,7 +90,11 @@ pub type Game {
   // This round isn't among them even when it's over, so there's no step that could add it twice.
   pub readonly earlier_best: Best,
 }
-  claim @line.is_on_course()
+  // A new game is on course, and stays so. Only one that's restored can start otherwise.
+  claim @line.keeps_its_forecast()
+  claim every method {
+    if (old @line).is_on_course() { @line.is_on_course() }
+  }
 
   // A round has eight cards, and each is delivered at most once.
   claim 1 <= @card.number <= 8
@@ -136,6 +140,7 @@ pub spec fn Game.is_fresh(self) -> Bool {
   (@line.now, @line.stop, @card.number, @card.birthday, @streak) == (0, 0, 1, 100, 0)
     and @deliveries.is_empty()
     and not @is_over
+    and @line.is_on_course()
     and every each_sling in @line.slings { each_sling.spin == each_sling.planet.full_spin }
 }
 

@@ -58,6 +58,17 @@ pub type Line {
     if (old self).is_on_course() { @is_on_course() }
   }
 
+  claim every method except [fly, try_catch] {
+    if (old self).keeps_its_forecast() { @keeps_its_forecast() }
+  }
+
+  // A card never changes arms while a parcel is flying or being reeled in.
+  claim every method except [post_card] {
+    if (old self).is_parcel_flying() or old @activity is :reeling(_) {
+      @card_seat == old @card_seat
+    }
+  }
+
   // Spin never comes back for free. Only `tick` and its helpers can raise it, as its claims say.
   claim every method { @has_paid_for_spin_since(old self) }
   claim every method except [tick, fly, try_catch] {
@@ -70,16 +81,27 @@ pub type Line {
 
 pub Line is Json
 
-// A pouch in flight will meet a tip with just the gap that was forecast, and if that's a catch, the
-// tip is free. It's still flying after that instant only if the forecast was a miss.
+// A pouch in flight will meet a free tip with just the gap that was forecast. It's still flying
+// after that instant only if the forecast was a miss.
 pub spec fn Line.is_on_course(self) -> Bool {
   :flying(flight) = @activity else return true
   best = flight.meeting else return true
   if flight.age >= best.ticks { return not best.gap.allows_catch() }
 
   catcher = @slings[if flight.cargo is :card { @stop + 1 } else { @stop }]
-  (flight.cargo is :card or best.arm != @card_seat.arm or not best.gap.allows_catch())
+  (flight.cargo is :card or best.arm != @card_seat.arm)
     and best.is_due(best.ticks - flight.age, flight.pouch, catcher)
+}
+
+// An older save may have the card on the arm that a parcel was forecast to miss. That flight isn't
+// on course, since the tip isn't free, but it still ends as forecast.
+pub spec fn Line.keeps_its_forecast(self) -> Bool {
+  @is_on_course()
+    or (@activity is :flying(flight)
+      and flight.cargo is :parcel
+      and flight.meeting is some(best)
+      and not best.gap.allows_catch()
+      and best.is_due(best.ticks - flight.age, flight.pouch, @slings[@stop]))
 }
 
 // No sling has gained more spin than the parcels that it has caught since then can give. This holds
@@ -238,16 +260,9 @@ pub fn Line.after_swap(self) -> Line {
   swapped
 }
 
-// Only the card's arm differs from `before`, and it does just when there was a pouch to aim, or a
-// parcel on its way to a miss.
+// Only the card's arm differs from `before`, and it does just when there was a pouch to aim.
 pub spec fn Line.is_swap_of(self, before: Line) -> Bool {
-  is_free_to_move = match before.activity {
-    :aiming_card | :aiming_parcel(_) => true
-    :flying(flight) =>
-      flight.cargo is :parcel and not (flight.meeting?.gap.allows_catch() else false)
-    :towing(_) | :reeling(_) | :delivered => false
-  }
-
+  is_free_to_move = before.activity is :aiming_card | :aiming_parcel(_)
   self == Line { ..before, card_seat: Seat { ..before.card_seat, arm: @card_seat.arm } }
     and (@card_seat.arm != before.card_seat.arm) == is_free_to_move
 }
@@ -308,7 +323,7 @@ pub fn Line.tick(edit self) -> Event? {
   }
 
   // A pouch is caught exactly when that was forecast, at that instant and with that gap.
-  claim if (old self).is_on_course() and old @activity is :flying(was) {
+  claim if (old self).keeps_its_forecast() and old @activity is :flying(was) {
     if was.meeting is some(best) and best.gap.allows_catch() {
       if was.age + 1 == best.ticks {
         result == :caught(was.cargo, best.gap)

@@ -9,7 +9,7 @@ const last_tick = 1 << 48
 const farthest_tow = 100_000 * meters_per_km
 
 pub fn Line.is_possible(self, cards_posted: Size) -> Bool {
-  claim if result { @is_on_course() }
+  claim if result { @keeps_its_forecast() }
 
   if @now > last_tick or not @are_parcels_possible(cards_posted) { return false }
   match @activity {
