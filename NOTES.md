@@ -1,11 +1,7 @@
 # Notes
 
 ## Open questions about the spec
-- What should S do while a parcel is on its way to the empty arm? The ticket allows any number of
-  swaps, but that one would break rule 3 or 4. So S is refused, with a message, from the throw of a
-  parcel that will be caught until it has been reeled in.
-- Should a swap be able to rescue a parcel that was thrown to miss? S works during that flight, but
-  the parcel still misses, as its gauges say, even if it passes the tip that the card has just left.
+None.
 
 ## Rules that must always hold
 1. A pouch that I let go leaves with exactly the velocity of its place on the arm, and flies straight.
@@ -26,6 +22,8 @@
 11. Two swaps at the same tick leave the game as it was.
 12. A game that was saved before there were swaps goes on as it would have.
 13. The advice never tells me to hurry or give up while there are no marks and S would show some.
+14. The card never swaps arms while a parcel is flying or being reeled in.
+15. Every game that an earlier version saved still opens, just where it was.
 
 ## Other rules
 - Space is flat, with no gravity, and the hubs don't move. Sizes are a toy's, not the solar system's.
@@ -34,6 +32,8 @@
 - Sliding and swapping take no time and no spin. Catching the card gives no spin either.
 - S moves the card to the same notch of the opposite arm, even in a pause, which goes on. A parcel
   that's being aimed stays in hand. A card that's flying, being towed or delivered is left alone.
+- S is refused, with a message, from any parcel's throw until it's lost or reeled in. An older save
+  may be from after a swap behind a parcel that was to miss, and that parcel still misses.
 - Every new card starts at notch 14 of the same arm of Earth's sling, wherever the last one was.
 - A throw from the tip costs 20% of the sling's spin for a card, and 3% for a parcel. The cost falls
   with the square of the distance from the hub, and is rounded up.

@@ -16,7 +16,7 @@ slows as the moment comes up. Let go when the aim turns green. The gauges show h
 would be from the tip, and how different its velocity, beside the limits of a catch.
 
 If the card's arm has just swung past, press S to move the card to the other one. That's free, and
-works while you aim a parcel too, but not once the parcel needs that arm for its catch.
+works while you aim a parcel too, but not from that parcel's throw until it's lost or reeled in.
 
 Outer notches are faster, but drain more spin. When a sling gets slow, press Tab and throw the
 parcel ■ inward to it, in the same way. That takes days, so spread it over several cards.
@@ -79,9 +79,12 @@ a tick too late.
 
 **Swapping.** Proved: a swap changes nothing in the game but the card's arm, so no spin, angle, date
 or score, and it doesn't end a pause. In a round that isn't over, it moves the card exactly when a
-pouch is being aimed or a parcel is on its way to a miss. Two swaps in a row leave the game as it
-was. Only tested: that the screen follows at once, and is the same again after two swaps, the arm
-that a towed or a new card has, and that a game saved before there were swaps goes on as it did.
+pouch is being aimed, and nothing moves the card to the other arm while a parcel is flying or being
+reeled in. Two swaps in a row leave the game as it was. A pouch in flight is always headed for the
+gap that was forecast, and that gap is to a free tip. The one exception is an older save from after a
+swap behind a parcel, where the tip may hold the card, and that parcel is proved to miss. Only tested:
+that the screen follows at once, and is the same again after two swaps, the arm that a towed or a
+new card has, and that older saves open and go on as they did.
 
 **Spin.** Proved: every throw slows its own sling, unless that has already stopped, and no other.
 Within a round, whatever keys are pressed, a sling gains spin only by catching a parcel, and at most

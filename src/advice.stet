@@ -32,8 +32,8 @@ pub fn wait_for_parcel(refusal: Str) -> Run {
   Run { text: "{refusal} while a parcel is on its way.", style: palette.wary }
 }
 
-pub fn arm_taken() -> Run {
-  Run { text: "The card can't swap while the parcel needs the other arm.", style: palette.wary }
+pub fn no_swap() -> Run {
+  Run { text: "The card can't swap until the parcel is lost or reeled in.", style: palette.wary }
 }
 
 pub fn no_parcel() -> Run {

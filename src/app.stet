@@ -175,7 +175,7 @@ pub fn App.obey(edit self, command: Command) {
     }
     _ if @game.is_over => {}
     :slide(way) => @game.slide(way)
-    :swap_arm if @game.line.is_other_arm_taken() => @news = advice.arm_taken()
+    :swap_arm if @game.line.is_parcel_out() => @news = advice.no_swap()
     :swap_arm => {
       @game.swap_arm()
       swap(edit @timetable, edit @other_arm_timetable)

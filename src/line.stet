@@ -193,6 +193,9 @@ pub fn Line.is_parcel_flying(self) -> Bool {
   @activity is :flying(flight) and flight.cargo is :parcel
 }
 
+// Whether a parcel has been thrown, and has yet to be lost or reeled in.
+pub fn Line.is_parcel_out(self) -> Bool { @is_parcel_flying() or @activity is :reeling(_) }
+
 pub fn Line.aim(self) -> Aim? {
   if @activity is :delivered { return none }
   (inner, outer) = (@slings[@stop], @slings[@stop + 1])
@@ -235,23 +238,12 @@ fn slid(seat: Seat, way: Way) -> Seat {
   Seat { arm: seat.arm, notch }
 }
 
-// Whether the arm opposite the card holds a parcel, or is going to catch the one in flight.
-pub fn Line.is_other_arm_taken(self) -> Bool {
-  match @activity {
-    :reeling(_) => true
-    :flying(flight) =>
-      flight.cargo is :parcel and flight.meeting is some(best) and best.gap.allows_catch()
-    else => false
-  }
-}
-
-// Moves the card through the hub to the same notch of the opposite arm, if that's free.
+// Moves the card through the hub to the same notch of the opposite arm, while a pouch is being
+// aimed.
 pub fn Line.swap_arm(edit self) {
   claim @is_swap_of(old self)
 
-  if (@is_aiming() or @is_parcel_flying()) and not @is_other_arm_taken() {
-    @card_seat.arm = @card_seat.arm.opposite()
-  }
+  if @is_aiming() { @card_seat.arm = @card_seat.arm.opposite() }
 }
 
 pub fn Line.after_swap(self) -> Line {

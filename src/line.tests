@@ -277,6 +277,31 @@ test "a card can't have moved to the arm that a parcel is going to be caught by"
   expect not line.is_possible(2)
 }
 
+// From notch 20, the parcel goes wide at tick 492, and just misses at 1320. At 1326 it's on course
+// for the tip of the arm that holds the card.
+test "an older save's card may have swapped behind any kind of miss, which it still is" {
+  var line = Line.new(1)
+  line.slide_to(16)
+  while line.now < 118 { _ = line.tick() }
+  expect line.throw_and_watch() is :caught(:card, _)
+  line.switch_pouch()
+  line.slide_to(tip)
+  (tick, swaps_first) = each((492, false), (1320, true), (1326, false))
+  if swaps_first { line.swap_arm() }
+  while line.now < tick { _ = line.tick() }
+  line.release()
+
+  var unswapped = copy line, event: Event? = none
+  line.card_seat.arm = line.card_seat.arm.opposite()
+  while line.is_parcel_flying() {
+    if line.now % 20 == 0 { expect line.is_possible(1) }
+    event = line.tick()
+    expect event == unswapped.tick()
+  }
+
+  expect event is some(:missed(:parcel, _)) and line.after_swap() == unswapped
+}
+
 test "a spare parcel, an endless tow and the end of time are impossible" {
   var line = Line.new(1)
   expect line.is_possible(1)

@@ -14,8 +14,7 @@ pub fn Line.is_possible(self, cards_posted: Size) -> Bool {
   if @now > last_tick or not @are_parcels_possible(cards_posted) { return false }
   match @activity {
     :aiming_card | :aiming_parcel(_) | :delivered => true
-    :flying(flight) => @is_from_a_throw(flight, has_swapped_since: false)
-      or @is_from_a_throw(flight, has_swapped_since: true)
+    :flying(flight) => @is_from_a_throw(flight) or @is_from_a_swap_in_flight()
     :towing(tow) => tow.ticks_done < tow_ticks
       and -farthest_tow < tow.from.x < farthest_tow
       and -farthest_tow < tow.from.y < farthest_tow
@@ -34,9 +33,19 @@ fn Line.are_parcels_possible(self, cards_posted: Size) -> Bool {
   not @has_parcel[last_stop] and @parcels_caught[last_stop] == 0
 }
 
-// Looks for a throw that leads to exactly this line, with its pouch and its forecast. The card
-// may have changed arms since a parcel was thrown.
-fn Line.is_from_a_throw(self, flight: Flight, has_swapped_since: Bool) -> Bool {
+// S once worked while a parcel was on its way to a miss, and a game that was saved then still
+// opens.
+fn Line.is_from_a_swap_in_flight(self) -> Bool {
+  claim if result { @keeps_its_forecast() }
+
+  :flying(flight) = @activity else return false
+  if flight.cargo is :card or (flight.meeting?.gap.allows_catch() else false) { return false }
+  as_thrown = Line { ..self, card_seat: Seat { ..@card_seat, arm: @card_seat.arm.opposite() } }
+  as_thrown.is_from_a_throw(flight)
+}
+
+// Looks for a throw that leads to exactly this line, with its pouch and its forecast.
+fn Line.is_from_a_throw(self, flight: Flight) -> Bool {
   claim if result { @is_on_course() }
 
   if flight.age > @now or @stop == last_stop { return false }
@@ -45,9 +54,7 @@ fn Line.is_from_a_throw(self, flight: Flight, has_swapped_since: Bool) -> Bool {
     if flight.cargo is :card and notch != @card_seat.notch { continue }
     for undrained in @slings[thrower].before(flight.age).before_throw(flight.cargo, notch) {
       var replay = @aiming_again(flight, notch, undrained)
-      if has_swapped_since { replay.swap_arm() }  // back to the arm that it was on
       replay.release()
-      if has_swapped_since { replay.swap_arm() }
       while replay.activity is :flying(again) and again.age < flight.age {
         invariant replay.is_on_course()
 

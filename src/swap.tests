@@ -1,6 +1,5 @@
 // These tests press S, and read the screen as a player does.
 import ./player { Player, marks }
-import ./save_format { decode, encode }
 import ./timetable { Timetable }
 
 // Returns a sling's spin, as the screen shows it.
@@ -80,7 +79,7 @@ test "S is refused from the throw of a parcel that will be caught until it has b
   _ = player.press(" p")
   while not player.state.game.line.is_aiming() {
     game = copy player.state.game
-    expect player.press("s").contains("The card can't swap while the parcel needs the other arm.")
+    expect player.press("s").contains("The card can't swap until the parcel is lost or reeled in.")
     expect player.state.game == game and player.state.pace is :paused
     expect player.press(".").contains("Mars caught the parcel, 53 km") == (game.line.now == 1666)
   }
@@ -92,27 +91,22 @@ test "S is refused from the throw of a parcel that will be caught until it has b
 
 // From notch 20, the parcel goes wide at tick 492, and just misses at 1320. At 1326 it's on course
 // for the tip of the arm that holds the card.
-test "S works while a parcel is on its way to a miss, which it still is, and the save opens" {
+test "S is refused while a parcel is on its way to any kind of miss" {
   var player = Player.paused()
   player.throw_all([(16, 118)])
   _ = player.press("\tdddddd")
   (tick, keys) = each((492, " "), (1320, "s "), (1326, " "))
   player.wait_until(tick)
-  _ = player.press(keys + "...")
-  var unswapped = copy player.state.game
-  _ = player.press("s")
-  expect player.state.game.line.card_seat.arm != unswapped.line.card_seat.arm
-
-  while unswapped.line.is_parcel_flying() {
-    if unswapped.line.now % 20 == 0 {
-      expect decode(encode(player.state.game)) == player.state.game
-    }
-
-    _ = unswapped.tick()
+  _ = player.press(keys + "p")
+  while player.state.game.line.is_parcel_flying() {
+    game = copy player.state.game
+    if game.line.now % 20 == 0 { expect player.press("s").contains("can't swap") }
+    player.state.obey(:swap_arm)
+    expect player.state.game == game
     player.state.obey(:step)
   }
 
-  expect player.press("s").contains("The parcel missed") and player.state.game == unswapped
+  expect player.screen().contains("The parcel missed")
 }
 
 test "two swaps leave the game and the whole screen as they were, even late in a window" {
