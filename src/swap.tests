@@ -147,3 +147,16 @@ test "S is refused until a badly thrown parcel is lost" {
   expect missed.contains("The parcel missed") and marks(missed)[0].starts_with("in 1.4 days:")
   expect marks(player.press("s"))[0].starts_with("in 3.5 days:")
 }
+
+test "the refusal of S is gone once the parcel has been reeled in" {
+  var player = Player.paused()
+  player.throw_all([(16, 118)])
+  _ = player.press("\ts")
+  player.expect_catch((20, 1326), 1667, "Mars caught the parcel")
+  player.wait_until(1669)
+  expect player.press("s").contains("can't swap")
+  player.wait_until(1743)
+  expect player.screen().contains("can't swap")
+  expect not player.press(".").contains("can't swap") and player.state.game.line.is_aiming()
+  expect not player.press("s").contains("can't swap")
+}
