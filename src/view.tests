@@ -344,3 +344,52 @@ test "the advice and the keys are hidden under a report or a trail, and come bac
   next = player.press("\r").lines()
   expect next[rows - 2].contains("Slide the card") and next[rows - 1].contains(key_line)
 }
+
+fn news_on(screen: Str) -> Text { screen.lines()[21].trim() }
+
+// If a key puts up a message and changes nothing else, it has been refused.
+fn Player.refusal_of(self, key: Str) -> Text? {
+  var twin = @twin()
+  twin.state = App.resume(@state.game, 1)
+  news = news_on(twin.press(key))
+  if news.is_empty() or twin.state.game != @state.game { none } else { news }
+}
+
+// Steps to the end of a flight, a reel or a tow.
+fn Player.wait_for_change(edit self) {
+  doing = advice.next_move(@state.game.line, @state.timetable)
+  while advice.next_move(@state.game.line, @state.timetable) == doing { @state.obey(:step) }
+}
+
+test "a refusal stays on the screen only while its key would be refused again" {
+  set_time_limit(120s)
+  var player = Player.paused(), refusals = Set<Text>()
+  player.throw_all([(16, 118)])
+
+  // The parcel is caught at tick 1667 and reeled in by 1744, or else it's lost.
+  _ = player.press("\tdddddd" + each("s", ""))
+  player.wait_until(1326)
+  player.state.obey(:release)
+  next_keys = each(" ", "ry")
+  for tick in [1326, 1666, 1667, 1743, 1800] {
+    player.wait_until(tick)
+    for key in ["s", "\t", "r", "e", " ", "a", "d", "f"] {
+      refusal = player.refusal_of(key) else continue
+      refusals.add(refusal)
+      var later = player.twin()
+      expect news_on(later.press(key)) == refusal
+
+      // Time runs until there's a pouch to aim, and then the card is thrown or returned.
+      for keys in ["", next_keys] {
+        _ = later.press(keys)
+        loop {
+          if news_on(later.screen()) == refusal { expect later.refusal_of(key) == refusal }
+          if later.state.game.line.is_aiming() { break }
+          later.wait_for_change()
+        }
+      }
+    }
+  }
+
+  expect refusals.size == 4
+}
