@@ -66,6 +66,7 @@ None.
   a △ in the first row. From any other notch it points there, unless a throw would be caught now.
 - With no marks, if S would show some, the advice names S and the days of its first row, and no other
   key. That goes for a parcel too, and during a hurry.
+- A refusal stays on the screen until it's no longer true, or until the next throw, news or card.
 - The advice and the line of keys are hidden under a trail or a report.
 - A round ends when its report shows. So if you quit on the last trail, the next run has the report.
 - The seed isn't saved, so a later run without it draws new rounds at random.

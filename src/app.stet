@@ -3,7 +3,7 @@ import extra/tui { Run }
 import ./advice
 import ./best { Best }
 import ./game { Delivery, Game, Report }
-import ./line { Way, last_stop }
+import ./line { Line, Way, last_stop }
 import ./space { ticks_per_day }
 import ./timetable { Timetable, Window, horizon }
 
@@ -28,6 +28,9 @@ pub type Command =
   | open(Dialog)
   | close_dialog
 
+// A refusal is kept as its command, so that it's only shown while that would still be refused.
+type News = outcome(Run) | refused(Command)
+
 // What's printed when the player quits.
 pub type Printout = trail(Delivery) | report(Report)
 
@@ -40,7 +43,7 @@ pub type App {
   pub readonly pace: Pace = :paused,
   pub readonly dialog: Dialog? = none,
   pub readonly focus: Int,  // the x that the camera looks at
-  pub readonly news: Run? = none,  // the outcome of the last throw
+  news: News? = none,  // since the last throw
   tick_hundredths: Int = 0,  // the part of a tick that earlier frames have left over
   pub readonly printouts: List<Printout> = [],  // from this run alone
   pub readonly is_save_due: Bool = false,
@@ -174,13 +177,12 @@ pub fn App.obey(edit self, command: Command) {
       (@pace, @news, @dialog, @is_save_due) = (:running, none, none, true)
     }
     _ if @game.is_over => {}
+    _ if refusal(command, @game.line) is not none => @news = :refused(command)
     :slide(way) => @game.slide(way)
-    :swap_arm if @game.line.is_parcel_out() => @news = advice.no_swap()
     :swap_arm => {
       @game.swap_arm()
       swap(edit @timetable, edit @other_arm_timetable)
     }
-    :switch_pouch if not @game.line.has_parcel[@game.line.stop] => @news = advice.no_parcel()
     :switch_pouch => @game.switch_pouch()
     :release => {
       if @game.line.aim() is not none { (@news, @is_save_due) = (none, true) }
@@ -197,12 +199,6 @@ pub fn App.obey(edit self, command: Command) {
       @pace = :paused
       @tick()
     }
-    :next_card | :open(:confirm_return) if @game.line.is_parcel_flying() => {
-      @news = advice.wait_for_parcel("The card can't be returned")
-    }
-    :end_round | :open(:confirm_end) if @game.line.is_parcel_flying() => {
-      @news = advice.wait_for_parcel("The round can't be ended")
-    }
     :next_card | :end_round => {
       if command is :end_round { @game.end_round() } else { @game.post_next_card() }
       if @game.report() is some(report) { @printouts.push(:report(report)) }
@@ -213,6 +209,28 @@ pub fn App.obey(edit self, command: Command) {
   }
 
   @update_timetable()
+}
+
+// Returns why this command can't be obeyed just now, if there's a reason to give.
+fn refusal(command: Command, mail: Line) -> Run? {
+  match command {
+    :swap_arm if mail.is_parcel_out() => advice.no_swap()
+    :switch_pouch if not mail.has_parcel[mail.stop] => advice.no_parcel()
+    :next_card | :open(:confirm_return) if mail.is_parcel_flying() => {
+      advice.wait_for_parcel("The card can't be returned")
+    }
+    :end_round | :open(:confirm_end) if mail.is_parcel_flying() => {
+      advice.wait_for_parcel("The round can't be ended")
+    }
+    else => none
+  }
+}
+
+pub fn App.headline(self) -> Run? {
+  match try @news {
+    :outcome(words) => words
+    :refused(command) => refusal(command, @game.line)
+  }
 }
 
 pub fn App.next_frame(edit self) {
@@ -254,7 +272,7 @@ fn App.tick(edit self) {
   claim @game.line.now <= old @game.line.now + 1
 
   event = @game.tick() else return
-  @news = advice.report(event, @game.line)
+  @news = :outcome(advice.report(event, @game.line))
   if @game.delivery() is some(delivery) {
     @printouts.push(:trail(delivery))
     @is_save_due = true

@@ -1,6 +1,3 @@
-import ./line { Line }
-import ./timetable { Window }
-
 fn started(seed: Int) -> App {
   var app = App.new(seed)
   app.obey(:close_dialog)

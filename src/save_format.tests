@@ -86,9 +86,10 @@ test "wherever play leads, the save opens as the same game" {
   var app = App.new(seed), rng = random.new(seed)
   for turn in 0..60_000 {
     command = next_command(app, edit rng)
-    (news, was_aiming) = (copy app.news, app.game.line.is_aiming())
+    (news, was_aiming) = (app.headline(), app.game.line.is_aiming())
     app.obey(command)
-    is_notable = command is not :step or app.news != news or app.game.line.is_aiming() != was_aiming
+    is_notable =
+      command is not :step or app.headline() != news or app.game.line.is_aiming() != was_aiming
     if is_notable or turn % 101 == 0 { expect decode(encode(app.game)) == app.game }
   }
 

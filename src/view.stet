@@ -53,7 +53,12 @@ fn show_game(edit state: App, is_frozen: Bool) {
 
     ui.column(padding: (1, 0), () => {
       show_save_failure(state.save_failure)
-      if state.news is some(news) { ui.label(news.text, style: news.style) } else { ui.label("") }
+      if state.headline() is some(news) {
+        ui.label(news.text, style: news.style)
+      } else {
+        ui.label("")
+      }
+
       show_advice_and_keys(state)
     })
   })
