@@ -98,6 +98,19 @@ test "every signal saves a frozen game and ends it, whatever the game was waitin
   })
 }
 
+test "the game is saved wherever the terminal freezes on the way out of the screen" {
+  set_time_limit(120s)
+  (room, key) = (each(20, 40, 80, 160), each("q", "\x1a"))
+  in_play(run => {
+    Wire.limit(room)
+    run.type_text(key)
+    wait(8s)
+    run.signal(:term)
+    _ = run.wait_for_exit(5s)
+    expect saved().line.card_seat.arm is :second and saved().line.now == 300
+  })
+}
+
 test "a freeze of any length costs at most a second of play, and leaves the screen right" {
   set_time_limit(120s)
   (room, length) = (any_room(), each(2s, 40s))
