@@ -46,9 +46,9 @@ but can be many more through ssh, and never ends under a tmux or screen that kee
 
 ## Saving
 The game is kept in `slingshot/game` under XDG_STATE_HOME, or else under `~/.local/state`. It's saved
-at each throw, whenever a card or a round ends or begins, and on Q, Ctrl-C, SIGTERM, SIGHUP, SIGINT
-and SIGQUIT. Those signals save even if the terminal is frozen. The next run opens paused, just where
-the last save was.
+at each throw, whenever a card or a round ends or begins, and on Q, Ctrl-C, Ctrl-Z, SIGTERM,
+SIGHUP, SIGINT and SIGQUIT. Those signals save even if the terminal is frozen. The next run opens
+paused, just where the last save was.
 
 A file that can't be read, is damaged, breaks the rules or is in use is left alone: the program says
 why, and exits with 1. If a save fails, the screen says so and play goes on. If the last one fails,
