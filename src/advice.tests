@@ -131,6 +131,17 @@ test "a tired sling suggests its parcel, and the catch is reported" {
   expect next_move(mail, windows) == "Reeling the parcel in..."
 }
 
+test "the advice suggests a parcel below 75% of full spin, and not at it" {
+  var player = Player.paused()
+  (first_notch, keys, spin, words) = each(
+    (11, "", "75%", "Slide the card → to a ▲, to meet Mars's tip."),
+    (12, "s", "74%", "Slide to a ▲, or press Tab to wind Earth with a parcel first."),
+  )
+  player.throw_all([(first_notch, 0), (20, 660)])
+  player.wait_until(1320)
+  expect player.press(keys).contains(" {spin} ") and player.advice_at(19) == words
+}
+
 test "with no marks, the advice names the swap that saves the card" {
   var player = Player.paused()
   _ = player.press("\t")
@@ -148,6 +159,14 @@ test "the advice names a swap for a parcel too" {
   screen = player.press("\ts")
   expect marks(screen).is_empty()
   expect advice_on(screen) == "Press S to swap the card's arm, for a window in 9.9 days."
+}
+
+test "the advice names a swap during a hurry too" {
+  var player = Player.paused()
+  _ = player.press("\tsf")
+  expect advice_on(player.watch(3))
+    .starts_with("Hurrying. Press S to swap the card's arm, for a window in")
+  expect player.state.game.line.now == 45
 }
 
 test "the advice is to wait if neither arm has marks" {

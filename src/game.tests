@@ -1,3 +1,5 @@
+import ./app { App }
+import ./player { Player }
 import ./sling { tip }
 import ./space { ticks_per_day }
 import ./timetable { Timetable }
@@ -116,6 +118,26 @@ test "the line runs down without return mail, and keeps going with it" {
   set_time_limit(120s)
   expect cards_on_time_of_eight(0) <= 5
   expect cards_on_time_of_eight(72) >= 6
+}
+
+test "a round with all eight cards delivered has a total that's the sum of all eight rows" {
+  set_time_limit(120s)
+  var game = Game.new(1), player = Player.new()
+  for _ in 0..8 {
+    expect game.deliver(winds_below_percent: 72) is not none
+    game.post_next_card()
+  }
+
+  player.state = App.resume(game, 1)
+  screen = player.screen()
+  points = screen.lines()
+    .filter(row => row.contains(" on time ") or row.contains(" late "))
+    .filter_map(row => row.words().filter_map(word => word.to_int()).last())
+  expect points.size == 8 and points.all(earned => earned > 0) and not screen.contains("returned")
+
+  words = screen.words().list().join(" ")
+  expect words.contains("Total {points.sum()} ")
+  expect words.contains("Best totals 1. {points.sum()} ← this round")
 }
 
 test "a sling that has all but stopped can still be wound up" {

@@ -150,3 +150,11 @@ test "a seed has to be a number" {
   Env.arguments = ["--seed", "soon"]
   expect main() == 2
 }
+
+test "with no options and no home, it says that there's nowhere to keep the game" {
+  Env.vars.clear()
+  expect main() == 1
+  expect Log.lines.any(
+    line => line.contains("there's nowhere to keep the game, so use --save FILE")
+  )
+}

@@ -1,5 +1,5 @@
 // These tests read the whole screen, as a player does, so they also cover what the view passes in.
-import ./player { Player, only_in }
+import ./player { Player, Throw, only_in }
 import ./sling { Cargo, Seat }
 
 // The rows of an 80 by 24 screen.
@@ -238,6 +238,29 @@ test "the route shows each sling's own spin, and where the card and the parcels 
      Earth        Mars ◆ ■     Jupiter      Saturn ■     Uranus ■     Neptune ■
      ━━━━━━─ 87%  ━━━━─── 64%  ━━━━━━━ 99%  ━━━━━━━ 100% ━━━━━━━ 100% ━━━━━━━ 100%
     """
+}
+
+test "a sling's bar is green from 80% of full spin, orange from 65%, and red below that" {
+  var player = Player.paused()
+  (throws, spin, style): (List<Throw>, Str, Style) = each(
+    ([(20, 0)], "80%", palette.good),
+    ([(20, 0), (1, 660)], "79%", palette.wary),
+    ([(20, 0), (19, 660)], "65%", palette.wary),
+    ([(20, 0), (20, 660)], "64%", palette.bad),
+  )
+  player.throw_all(throws)
+  frame = player.frame()
+  expect frame.text().lines()[2].words().get(1) == spin
+  expect only_in(style, frame)[2].starts_with(" ━━━━")
+}
+
+test "the birthday turns red when it's 15 days off" {
+  var player = Player.paused()
+  player.wait_until(8499)
+  expect player.screen().contains("birthday in 16 days")
+  expect only_in(palette.bad, player.frame())[0].is_blank()
+  player.wait_until(8500)
+  expect only_in(palette.bad, player.frame())[0].trim() == "birthday in 15 days"
 }
 
 test "the arm shows the speed and the cost of the pouch that's being aimed, at its notch" {

@@ -237,6 +237,18 @@ test "a failed save is shown, even over a dialog, until the next one works" {
   })
 }
 
+test "a failed save is shown on a terminal that's too small, and Q exits with 1" {
+  on_machine(scene: () => {
+    run = start_command("--seed 1 --save missing/game", has_terminal: true)
+    run.resize(79, 24)
+    expect press(run, "", "couldn't be saved").lines()[..2].map(row => row.trim()) == [
+      "The game waits for a terminal of at least 80 by 20. Q quits.",
+      "The game couldn't be saved: no such file or folder.",
+    ]
+    _ = quit(run, exit_code: 1)
+  })
+}
+
 test "if the last save fails, that's said after the trails, and Q exits with 1" {
   set_time_limit(120s)
   on_machine(scene: () => {

@@ -280,6 +280,18 @@ test "the last card's trail comes before the report, where only Enter changes an
   expect player.watch(5).contains("1.  194  ← this round") and player.state.game == ended
 }
 
+test "a trail says what Enter will do, and E what the round's total would be" {
+  var player = Player.paused()
+  player.throw_all(first_card)
+  expect player.screen().contains("Enter posts the next card. Q quits.")
+  expect player.press("\re").contains("The round's total will be 194 points.")
+
+  player = Player.paused()
+  _ = player.press("ry".repeat(7))
+  player.throw_all(first_card)
+  expect player.screen().contains("Enter shows the round's report. Q quits.")
+}
+
 test "a new round keeps only the best totals, and five of them fit the smallest screen" {
   var player = Player.new()
   player.session.resize((80, 20))
