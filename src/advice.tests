@@ -1,5 +1,6 @@
 import random
-import ./player { Player, advice_on, marks }
+import ./player { Player }
+import ./screen_rows { advice_on, marks_on }
 import ./sling { Notch, Seat, Sling }
 import ./space { full_turn }
 
@@ -148,16 +149,16 @@ test "with no marks, the advice names the swap that saves the card" {
   player.throw_all([(14, 0), (12, 653), (17, 1313)])
   player.wait_until(1973)
   screen = player.screen()
-  expect screen.contains(" 79%") and marks(screen).is_empty()
+  expect screen.contains(" 79%") and marks_on(screen).is_empty()
   expect advice_on(screen) == "Press S to swap the card's arm, for a window in 1.8 days."
-  expect marks(player.press("s"))[0].starts_with("in 1.8 days:")
+  expect marks_on(player.press("s"))[0].starts_with("in 1.8 days:")
   player.expect_catch((19, 2154), 2531, "Mars caught the card, 240 km and 374 km/day off.")
 }
 
 test "the advice names a swap for a parcel too" {
   var player = Player.paused()
   screen = player.press("\ts")
-  expect marks(screen).is_empty()
+  expect marks_on(screen).is_empty()
   expect advice_on(screen) == "Press S to swap the card's arm, for a window in 9.9 days."
 }
 
@@ -175,7 +176,7 @@ test "the advice is to wait if neither arm has marks" {
   player.wait_until(660)
   for keys in ["", "s"] {
     screen = player.press(keys)
-    expect marks(screen).is_empty()
+    expect marks_on(screen).is_empty()
     expect advice_on(screen) == "No window soon. F hurries time. Tab: wind it up with a parcel."
   }
 }
@@ -194,12 +195,12 @@ test "wherever play leads, the advice names S alone just when only S would show 
       var twin = player.twin()
       screen = twin.press(if rng.below(4) == 0 { "f" } else { "" })
       words = advice_on(screen)
-      if not marks(screen).is_empty() {
+      if not marks_on(screen).is_empty() {
         expect not keys_named(words).has("S")
         continue
       }
 
-      swapped = marks(twin.press("s"))
+      swapped = marks_on(twin.press("s"))
       if swapped.first() is some(row) {
         (days, _) = row.cut(':')
         expect keys_named(words) == ["S"] and words.ends_with("{days}.")
@@ -223,7 +224,7 @@ test "a △ beside a ▲ isn't lined up, and nor is a ▲ that comes after anoth
   var player = Player.paused()
   player.slide_to(16)
   player.wait_until(118)
-  expect marks(player.press("s")) == ["in 2.0 days: △17 ▲18", "in 10.0 days: ▲16 △17"]
+  expect marks_on(player.press("s")) == ["in 2.0 days: △17 ▲18", "in 10.0 days: ▲16 △17"]
   expect player.advice_at(each(16, 17)) == "Slide the card → to a ▲, to meet Mars's tip."
   expect player.advice_at(18).starts_with("Lined up.")
 }
@@ -232,7 +233,7 @@ test "a card that's caught at a △ is led to the ▲" {
   var player = Player.paused()
   _ = player.press("s")
   player.throw_all([(18, 322)])
-  expect player.state.game.line.now == 664 and marks(player.screen())[0].ends_with("△20")
+  expect player.state.game.line.now == 664 and marks_on(player.screen())[0].ends_with("△20")
   expect advice_on(player.screen()) == "Slide the card ← to a ▲, to meet Jupiter's tip."
   expect player.advice_at(19).starts_with("Lined up.")
 }
@@ -240,7 +241,7 @@ test "a card that's caught at a △ is led to the ▲" {
 // Returns the best mark on the screen, and the notches that have it in the first row that does.
 fn best_marks(screen: Str) -> (Text, List<Int>)? {
   for mark in ["▲", "△"] {
-    row = marks(screen).first_where(shown => shown.contains(mark)) else continue
+    row = marks_on(screen).first_where(shown => shown.contains(mark)) else continue
     return (mark, row.words().filter_map(word => word.strip_prefix(mark)?.to_int()))
   }
 

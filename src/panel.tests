@@ -1,13 +1,10 @@
 // These tests read the whole screen, as a player does, so they also cover what the view passes in.
-import ./player { Player, Throw, only_in }
+import ./player { Player, Throw }
+import ./screen_rows {
+  advice_on, arm_row, calendar_row, gauge_row, mark_rows, only_in, planet_row, scene_rows, spin_on,
+  spin_row, timing_row,
+}
 import ./sling { Cargo, Seat }
-
-// The rows of an 80 by 24 screen.
-const scene_rows = (3, 16)
-const arm_row = 16
-const timing_row = 19
-const gauge_row = 20
-const advice_row = 22
 
 // Returns a player who is aiming this pouch, and has two swings with windows coming up.
 fn aiming(cargo: Cargo) -> Player {
@@ -103,7 +100,7 @@ test "the pouch is above a mark exactly if its notch has a window on that swing"
     for notch in 1..=tip {
       player.slide_to(notch)
       screen = player.screen()
-      (arm, row) = (screen.lines()[arm_row], screen.lines()[arm_row + 1 + at])
+      (arm, row) = (screen.lines()[arm_row], screen.lines()[mark_rows.0 + at])
       column = arm.char_list().find(if cargo is :card { '◆' } else { '■' }) else panic("no pouch")
       ticks = swing.count(wait => is_caught_after(wait, notch, mail))
       expect (row.char_list().get(column) else ' ')
@@ -180,10 +177,10 @@ test "the mark that the advice names is on the screen, in the direction of its a
       for notch in 11..=tip {
         player.slide_to(notch)
         screen = player.screen()
-        words = screen.lines()[advice_row]
+        words = advice_on(screen)
         mark = words.char_list().first_where(shown => shown is '▲' | '△') else continue
         column = screen.lines()[arm_row].char_list().find('◆') else panic("no card")
-        found = screen.lines()[arm_row + 1..timing_row].flat_map(row => columns_of(mark, row))
+        found = screen.lines()[mark_rows.0..mark_rows.1].flat_map(row => columns_of(mark, row))
         expect not found.is_empty()
         if words.contains("←") { expect found.any(at => at < column) }
         if words.contains("→") { expect found.any(at => at > column) }
@@ -234,7 +231,7 @@ test "the route shows each sling's own spin, and where the card and the parcels 
   }
 
   screen = player.screen()
-  expect screen.lines()[1..3].join("\n") == """
+  expect screen.lines()[planet_row..spin_row + 1].join("\n") == """
      Earth        Mars ◆ ■     Jupiter      Saturn ■     Uranus ■     Neptune ■
      ━━━━━━─ 87%  ━━━━─── 64%  ━━━━━━━ 99%  ━━━━━━━ 100% ━━━━━━━ 100% ━━━━━━━ 100%
     """
@@ -250,17 +247,17 @@ test "a sling's bar is green from 80% of full spin, orange from 65%, and red bel
   )
   player.throw_all(throws)
   frame = player.frame()
-  expect frame.text().lines()[2].words().get(1) == spin
-  expect only_in(style, frame)[2].starts_with(" ━━━━")
+  expect spin_on(frame.text(), 0) == spin
+  expect only_in(style, frame)[spin_row].starts_with(" ━━━━")
 }
 
 test "the birthday turns red when it's 15 days off" {
   var player = Player.paused()
   player.wait_until(8499)
   expect player.screen().contains("birthday in 16 days")
-  expect only_in(palette.bad, player.frame())[0].is_blank()
+  expect only_in(palette.bad, player.frame())[calendar_row].is_blank()
   player.wait_until(8500)
-  expect only_in(palette.bad, player.frame())[0].trim() == "birthday in 15 days"
+  expect only_in(palette.bad, player.frame())[calendar_row].trim() == "birthday in 15 days"
 }
 
 test "the arm shows the speed and the cost of the pouch that's being aimed, at its notch" {

@@ -2,7 +2,7 @@
 // terminal.
 import random
 import extra/term_ui as ui
-import extra/tui { Frame, Style }
+import extra/tui { Frame }
 import ./app { App, frame_time }
 import ./line { Event }
 import ./sling { Notch, tip }
@@ -133,27 +133,3 @@ pub fn Player.outcome(self) -> Event {
     if mail.tick() is some(event) { return event }
   }
 }
-
-// Returns the screen's rows, with a space in place of whatever isn't drawn in this style.
-pub fn only_in(style: Style, frame: Frame) -> List<Text> {
-  frame.runs().map(runs => {
-    runs
-      .map(run => if run.style == style { run.text } else { " ".repeat(run.text.char_count()) })
-      .join("")
-  })
-}
-
-// Returns each row of marks, as its label and then each mark with its notch.
-pub fn marks(screen: Str) -> List<Text> {
-  screen.lines()[17..19].filter(row => not row.is_blank()).map(row => {
-    cells = row.char_list()
-    var words = cells[..14].map(shown => "{shown}").join("").trim() + ":"
-    for notch in 1..=tip {
-      if cells.get(14 + 2 * notch) is some(mark) and mark != ' ' { words.add(" {mark}{notch}") }
-    }
-
-    words
-  })
-}
-
-pub fn advice_on(screen: Str) -> Str { screen.lines()[22].trim() }

@@ -8,6 +8,7 @@ import ./game { Game }
 import ./main
 import ./player { Throw, first_card, second_card }
 import ./save_format
+import ./screen_rows { mark_rows, spin_row }
 import ./trail
 
 with scenarios
@@ -110,7 +111,7 @@ test "a parcel winds once, and a trail is printed once, across two runs" {
 
     second = launch("The parcel is away")
     caught = press(second, ".".repeat(309), "Earth caught the parcel")
-    expect caught.lines()[2].starts_with(" ━━━━━━━ 100% ━━━━━━─ 83% ")
+    expect caught.lines()[spin_row].starts_with(" ━━━━━━━ 100% ━━━━━━─ 83% ")
     _ = press(second, ".".repeat(80), "Earth arm")
     _ = press(second, "\t", "no parcel left")
     expect not quit(second).contains("Card") and saved().line.now == 3889
@@ -148,13 +149,13 @@ test "a trail and a report show again in the next run, and the total is listed o
 test "the next run finds the card on the arm that it was swapped to" {
   on_machine(scene: () => {
     first = launch("Enter plays")
-    marks = press(first, "\rps", "in 3.2 days").lines()[17..19].join("\n")
+    marks = press(first, "\rps", "in 3.2 days").lines()[mark_rows.0..mark_rows.1].join("\n")
     _ = quit(first)
 
     second = launch("Paused.")
     expect screen(second).contains(marks)
     caught = press(second, keys_for(0, [(18, 322)], 664), "caught the card, 110 km and 93 km/day")
-    expect caught.lines()[2].starts_with(" ━━━━━━─ 83% ")
+    expect caught.lines()[spin_row].starts_with(" ━━━━━━─ 83% ")
     _ = quit(second)
   })
 }

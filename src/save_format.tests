@@ -1,6 +1,7 @@
 import random
 import ./app { App, Command }
-import ./player { Player, first_card, marks, second_card }
+import ./player { Player, first_card, second_card }
+import ./screen_rows { marks_on }
 
 // A second round, with two cards delivered, one returned, and the fourth in flight.
 fn game_in_play() -> Game {
@@ -157,5 +158,5 @@ test "a game that was saved after a swap in flight opens where it was, and its p
   }
 
   missed = player.press(".")
-  expect missed.contains("The parcel missed") and marks(missed)[0].starts_with("in 3.5 days:")
+  expect missed.contains("The parcel missed") and marks_on(missed)[0].starts_with("in 3.5 days:")
 }

@@ -1,4 +1,4 @@
-import ./player { only_in }
+import ./screen_rows { only_in }
 
 // Returns the column and row of each cell that shows this mark.
 fn cells_with(mark: Char, mail: Line, focus: Int) -> List<(Int, Int)> {

@@ -1,11 +1,7 @@
 // These tests press S, and read the screen as a player does.
-import ./player { Player, marks }
+import ./player { Player }
+import ./screen_rows { marks_on, scene_on, spin_on }
 import ./timetable { Timetable }
-
-// Returns a sling's spin, as the screen shows it.
-fn Player.spin_shown(edit self, stop: Size) -> Text {
-  @screen().lines()[2].words().list()[2 * stop + 1]
-}
 
 test "S moves the card to the other arm, which has windows of its own, and the pause goes on" {
   var player = Player.paused()
@@ -13,12 +9,12 @@ test "S moves the card to the other arm, which has windows of its own, and the p
   screen = player.press(each("s", "S"))
   expect screen.contains("Jan 1 ") and screen.contains("Paused.") and screen.count("100%") == 6
   expect player.state.game.line.card_seat.notch == 14
-  expect marks(screen)[0] == "in 3.2 days: △17 ▲18"
-  expect screen.lines()[3..16].find_where(row => row.contains("◆"))
-    != before.lines()[3..16].find_where(row => row.contains("◆"))
+  expect marks_on(screen)[0] == "in 3.2 days: △17 ▲18"
+  expect scene_on(screen).lines().find_where(row => row.contains("◆"))
+    != scene_on(before).lines().find_where(row => row.contains("◆"))
 
   player.expect_catch((18, 322), 664, "Mars caught the card, 110 km and 93 km/day off.")
-  expect player.spin_shown(0) == "83%"
+  expect spin_on(player.screen(), 0) == "83%"
 }
 
 test "NOW, the gauges and the advice follow a swap at once, and a caught card can be swapped" {
@@ -34,15 +30,15 @@ test "NOW, the gauges and the advice follow a swap at once, and a caught card ca
 
   _ = player.press("s")
   player.expect_catch((15, 657), 1089, "Jupiter caught the card, 124 km and 331 km/day off.")
-  expect player.spin_shown(1) == "88%"
+  expect spin_on(player.screen(), 1) == "88%"
 }
 
 test "a parcel stays in hand through a swap, and is aimed at the arm that the card has left" {
   var player = Player.paused()
   player.throw_all([(16, 118)])
-  expect marks(player.press("\tdddddd"))[0].starts_with("in 12.8 days:")
+  expect marks_on(player.press("\tdddddd"))[0].starts_with("in 12.8 days:")
   parcel = player.state.game.line.activity
-  expect marks(player.press("s"))[0] == "in 8.3 days: △19 ▲20"
+  expect marks_on(player.press("s"))[0] == "in 8.3 days: △19 ▲20"
   expect player.state.game.line.activity == parcel
   expect parcel is :aiming_parcel(seat) and seat.notch == 20
   player.expect_catch((20, 1326), 1667, "Mars caught the parcel, 53 km and 94 km/day off")
@@ -51,7 +47,7 @@ test "a parcel stays in hand through a swap, and is aimed at the arm that the ca
 test "S leaves a flying or a towed card alone, and it comes back to the arm that threw it" {
   var player = Player.paused()
   _ = player.press("s ")
-  expect player.spin_shown(0) == "90%"
+  expect spin_on(player.screen(), 0) == "90%"
   (tick, doing) = each((100, "The card is away"), (400, "A tug is towing"))
   player.wait_until(tick)
   (screen, game) = (player.screen(), copy player.state.game)
@@ -144,8 +140,8 @@ test "S is refused until a badly thrown parcel is lost" {
   }
 
   missed = player.press(".")
-  expect missed.contains("The parcel missed") and marks(missed)[0].starts_with("in 1.4 days:")
-  expect marks(player.press("s"))[0].starts_with("in 3.5 days:")
+  expect missed.contains("The parcel missed") and marks_on(missed)[0].starts_with("in 1.4 days:")
+  expect marks_on(player.press("s"))[0].starts_with("in 3.5 days:")
 }
 
 test "the refusal of S is gone once the parcel has been reeled in" {

@@ -1,10 +1,11 @@
 import ./line
 import ./player { Player, first_card, second_card }
+import ./screen_rows { news_on, scene_on }
 
 test "two slings are on the screen, and they turn" {
   var player = Player.new()
   start = player.screen()
-  expect start.lines()[3..16].join("").count("●") == 2 and player.watch(1) != start
+  expect scene_on(start).count("●") == 2 and player.watch(1) != start
 }
 
 test "the arrows and letters slide the card, and Space lets it go" {
@@ -128,7 +129,7 @@ test "the picture follows the card to the next leg" {
   }
 
   expect player.state.game.line.stop == 2
-  picture = player.watch(40).lines()[3..16].join("")
+  picture = scene_on(player.watch(40))
   expect picture.count("●") == 2 and picture.count("◆") == 1
 }
 
@@ -356,8 +357,6 @@ test "the advice and the keys are hidden under a report or a trail, and come bac
   next = player.press("\r").lines()
   expect next[rows - 2].contains("Slide the card") and next[rows - 1].contains(key_line)
 }
-
-fn news_on(screen: Str) -> Text { screen.lines()[21].trim() }
 
 // If a key puts up a message and changes nothing else, it has been refused.
 fn Player.refusal_of(self, key: Str) -> Text? {
