@@ -1,4 +1,5 @@
 import random
+import ./controls { Controls }
 import ./player { Player }
 import ./screen_rows { advice_on, marks_on }
 import ./sling { Notch, Seat, Sling }
@@ -10,26 +11,19 @@ fn advice_for(mail: Line) -> Text {
   next_move(mail, windows)
 }
 
-fn Line.waste_throw(edit self) {
-  for _ in 0..tip { @slide(:toward_tip) }
-  while @aim()?.forecast(tip, 0) is not none { _ = @tick() }
-  @release()
-  while @aim() is none { _ = @tick() }
-}
-
 test "the advice leads to a window" {
   var mail = Line.new(1)
   expect advice_for(mail) == "Slide the card → to a ▲, to meet Mars's tip."
-  for _ in 0..2 { mail.slide(:toward_tip) }
+  mail.slide_to(16)
   expect advice_for(mail).starts_with("Lined up.")
-  mail.slide(:toward_tip)
+  mail.slide_to(17)
   expect advice_for(mail) == "Slide the card ← to a ▲, to meet Mars's tip."
 }
 
 // The first window has two ticks, at the tip. Notches 15 and 16 have five on the next swing.
 test "the advice points to a ▲, and not to a narrow window that comes before it" {
   var mail = Line.new(7)
-  for _ in 14..18 { mail.slide(:toward_tip) }
+  mail.slide_to(18)
   expect advice_for(mail) == "Slide the card ← to a ▲, to meet Mars's tip."
 }
 
@@ -47,10 +41,7 @@ test "a sling that's too slow points to its parcel, and then to a fresh start" {
 // Returns a line with a card on Earth's sling, once Earth and Mars have each wasted these throws.
 fn worn_line(by_earth: Int, by_mars: Int) -> Line {
   var mail = Line.new(1)
-  for _ in 14..16 { mail.slide(:toward_tip) }
-  while not (mail.aim()?.forecast(16, 0)?.gap.allows_catch() else false) { _ = mail.tick() }
-  mail.release()
-  while mail.stop == 0 { _ = mail.tick() }
+  mail.throw_all([(16, 118)])
   for _ in 0..by_mars { mail.waste_throw() }
   mail.post_card()
   for _ in 0..by_earth { mail.waste_throw() }
@@ -107,7 +98,7 @@ test fault {
 test "a tired sling suggests its parcel, and the catch is reported" {
   var mail = Line.new(1), windows = Timetable.new()
   for _ in 0..2 { mail.waste_throw() }
-  for _ in 0..tip { mail.slide(:toward_hub) }
+  mail.slide_to(1)
   for _ in 0..2000 {
     windows.update(mail.aim(), mail.now)
     if not windows.windows.is_empty() { break }
@@ -261,10 +252,9 @@ test "wherever play leads, the advice rests only at the best marks, and leads th
       }
 
       (mark, best) = best_marks(twin.screen()) else continue
-      aim = twin.state.game.line.aim() else panic("a pouch is being aimed")
       for notch in 1..=tip {
         words = twin.advice_at(notch)
-        if aim.forecast(notch, 0)?.gap.allows_catch() else false {
+        if twin.would_be_caught(notch) {
           expect words == "Now! Press Space."
         } else if best.has(notch) {
           expect words.starts_with("Lined up.")

@@ -1,3 +1,5 @@
+import ./controls { Controls }
+
 fn started(seed: Int) -> App {
   var app = App.new(seed)
   app.obey(:close_dialog)
@@ -9,16 +11,15 @@ fn App.run_frames(edit self, count: Size) {
 }
 
 // Slides the card to the first window that isn't narrow, and returns that window.
-fn App.line_up(edit self) -> Window {
+fn App.slide_to_wide_window(edit self) -> Window {
   window = @timetable.windows.first_where(found => not found.is_narrow()) else panic("no window")
-  while @game.line.card_seat.notch < window.notch { @obey(:slide(:toward_tip)) }
-  while @game.line.card_seat.notch > window.notch { @obey(:slide(:toward_hub)) }
+  @slide_to(window.notch)
   window
 }
 
 test "a player who needs 300 ms to react still hits a window" {
   var app = started(each(0..4))
-  window = app.line_up()
+  window = app.slide_to_wide_window()
   while app.game.line.now < window.first { app.next_frame() }
   app.run_frames(10)
   app.obey(:release)
@@ -57,8 +58,8 @@ test "letting go ends a pause" {
 
 test "F just before a window doesn't skip it" {
   var app = started(1)
-  window = app.line_up()
-  while app.game.line.now < window.first - 3 { app.obey(:step) }
+  window = app.slide_to_wide_window()
+  app.wait_until(window.first - 3)
   app.obey(:hurry)
   app.next_frame()
   expect app.game.line.now <= window.first and app.pace is :running
@@ -66,8 +67,7 @@ test "F just before a window doesn't skip it" {
 
 fn has_open_window(mail: Line) -> Bool {
   aim = mail.aim() else return false
-  timetable.matching_notches(aim)
-    .any(notch => aim.forecast(notch, 0)?.gap.allows_catch() else false)
+  timetable.matching_notches(aim).any(notch => mail.would_be_caught(notch))
 }
 
 // Runs a frame. If it's faster than the usual three ticks, none of them may be in a window.
@@ -102,12 +102,7 @@ test "a hurry ends after 14 days if no window comes" {
   var app = started(1)
 
   // Three throws from the tip leave Earth too slow for Mars.
-  for _ in 0..6 { app.obey(:slide(:toward_tip)) }
-  for _ in 0..3 {
-    while app.game.line.aim()?.forecast(20, 0) is not none { app.obey(:step) }
-    app.obey(:release)
-    while not app.game.line.is_aiming() { app.next_frame() }
-  }
+  for _ in 0..3 { app.waste_throw() }
 
   start = app.game.line.now
   app.obey(:hurry)
@@ -130,7 +125,7 @@ fn frames_of_flight(take app: App) -> Int {
 
 test "F doesn't make a slow flight longer to watch" {
   var app = started(1)
-  for _ in 2..14 { app.obey(:slide(:toward_hub)) }
+  app.slide_to(2)
   while app.game.line.aim()?.forecast(2, 0) is none { app.obey(:step) }
   app.obey(:release)
   unhurried = frames_of_flight(app)

@@ -1,6 +1,6 @@
 import ./app { App }
+import ./controls { Controls }
 import ./player { Player }
-import ./sling { tip }
 import ./space { ticks_per_day }
 import ./timetable { Timetable }
 
@@ -9,11 +9,8 @@ fn Game.hop(edit self) -> Bool {
   var windows = Timetable.new()
   windows.update(@line.aim(), @line.now)
   window = windows.windows.first() else return false
-  for _ in 0..tip { @slide(:toward_hub) }
-  for _ in 1..window.notch { @slide(:toward_tip) }
-  while @line.now < window.first { _ = @tick() }
-  @release()
-  while @line.activity is :flying(_) | :reeling(_) { _ = @tick() }
+  @throw_all([(window.notch, window.first)])
+  while @line.activity is :reeling(_) { @step() }
   true
 }
 
@@ -91,9 +88,8 @@ test "a card counts its tows and its parcels" {
 test "a parcel that misses is neither a tow nor a catch" {
   var game = Game.new(1)
   game.switch_pouch()
-  for _ in 0..tip { game.slide(:toward_hub) }
-  game.release()
-  while game.tick() is none {}
+  game.slide_to(1)
+  game.throw_now()
   expect game.card.tows == 0 and game.card.parcels_caught == 0
 }
 
@@ -143,16 +139,7 @@ test "a round with all eight cards delivered has a total that's the sum of all e
 test "a sling that has all but stopped can still be wound up" {
   set_time_limit(120s)
   var game = Game.new(1)
-  while game.line.slings[0].spin > Planet.earth.full_spin / 50 {
-    for _ in 0..tip { game.slide(:toward_tip) }
-    while game.line.aim()?.forecast(tip, 0) is some(best) and best.gap.allows_catch() {
-      game.wait(1)
-    }
-
-    game.release()
-    while game.line.aim() is none { _ = game.tick() }
-  }
-
+  while game.line.slings[0].spin > Planet.earth.full_spin / 50 { game.waste_throw() }
   game.switch_pouch()
   expect game.hop() and game.line.slings[0].spin > Planet.earth.full_spin * 40 / 100
 }

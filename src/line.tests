@@ -1,40 +1,19 @@
 import math
+import ./controls { Controls, watch_flight }
+
+const outer_notches: List<Notch> = [14, 15, 16, 17, 18, 19, 20]
 
 fn Line.spins(self) -> List<Int> { @slings.map(each_sling => Int(each_sling.spin)) }
 
-fn Line.slide_to(edit self, notch: Notch) {
-  for _ in 0..tip { @slide(:toward_hub) }
-  for _ in 1..notch { @slide(:toward_tip) }
-}
-
-// Waits for the first throw from an outer notch that would be caught, and returns its forecast.
-fn Line.line_up(edit self) -> Meeting {
-  for _ in 0..60 * ticks_per_day {
-    aim = @aim() else panic("nothing is being aimed")
-    for notch in 14..=tip {
-      if aim.forecast(notch, 0) is some(best) and best.gap.allows_catch() {
-        @slide_to(notch)
-        return best
-      }
-    }
-
-    _ = @tick()
-  }
-
-  panic("no throw would be caught")
-}
-
 fn Line.throw_and_watch(edit self) -> Event {
   @release()
-  loop {
-    if @tick() is some(event) { return event }
-  }
+  watch_flight(edit self)
 }
 
 test "a card goes to Neptune as forecast, and drains each sling that throws it" {
   var line = Line.new(each(0..3))
   for stop in 0..last_stop {
-    forecast = line.line_up()
+    forecast = line.wait_for_catch(outer_notches)
     (thrown_at, spins) = (line.now, line.spins())
     expect line.throw_and_watch() == :caught(:card, forecast.gap)
     expect line.stop == stop + 1 and line.now == thrown_at + forecast.ticks
@@ -78,7 +57,7 @@ test "a pouch in flight can't be steered or thrown again" {
 // Returns a line whose first card has drained Earth's sling, with a second card waiting there.
 fn line_with_second_card(seed: Int) -> Line {
   var line = Line.new(seed)
-  _ = line.line_up()
+  _ = line.wait_for_catch(outer_notches)
   _ = line.throw_and_watch()
   line.post_card()
   line
@@ -88,7 +67,7 @@ test "a parcel is caught by the free arm, winds that sling, and is reeled in" {
   var line = line_with_second_card(each(0..3))
   expect line.slings[0].spin < Planet.earth.full_spin
   line.switch_pouch()
-  forecast = line.line_up()
+  forecast = line.wait_for_catch(outer_notches)
   expect line.throw_and_watch() == :caught(:parcel, forecast.gap)
   expect line.slings[0].spin == Planet.earth.full_spin
   expect line.slings[1].spin < Planet.mars.full_spin
@@ -101,7 +80,7 @@ test "a parcel is caught by the free arm, winds that sling, and is reeled in" {
 test "the arm that holds the card doesn't catch a parcel that meets its tip" {
   var line = line_with_second_card(1)
   line.switch_pouch()
-  forecast = line.line_up()
+  forecast = line.wait_for_catch(outer_notches)
   line.release()
   line.card_seat.arm = forecast.arm
   spins = line.spins()
@@ -142,7 +121,7 @@ test "each sling has a parcel for each card, and no throw uses up another sling'
     expect line.aim()?.thrower.planet == Planet.all[stop + 1]
     line.slide_to(1)
     expect line.throw_and_watch() is :missed(:parcel, _) and not line.has_parcel[stop]
-    _ = line.line_up()
+    _ = line.wait_for_catch(outer_notches)
     expect line.throw_and_watch() is :caught(:card, _)
   }
 
@@ -226,7 +205,7 @@ test "a line is possible all through a catch, a tow and a lost parcel, however w
   var line = line_with_second_card(1)
   if each(false, true) { line.switch_pouch() }
   match each(0..4) {
-    0 => _ = line.line_up()
+    0 => _ = line.wait_for_catch(outer_notches)
     1 => line.slide_to(1)
     2 => line.slide_to(tip)
     else => line.slings[0] = worn(:earth, 0, 60)  // It has stopped.
@@ -247,7 +226,7 @@ test "a line is possible all through a catch, a tow and a lost parcel, however w
 test "a flight that no throw could have led to is impossible" {
   var line = line_with_second_card(1)
   if each(false, true) { line.switch_pouch() }
-  best = line.line_up()
+  best = line.wait_for_catch(outer_notches)
   line.release()
   for _ in 0..100 { _ = line.tick() }
   expect line.is_possible(2)
@@ -270,7 +249,7 @@ test "a card can't have moved to the arm that a parcel is going to be caught by"
   var line = line_with_second_card(1)
   if each(false, true) { line.swap_arm() }
   line.switch_pouch()
-  forecast = line.line_up()
+  forecast = line.wait_for_catch(outer_notches)
   line.release()
   expect line.is_possible(2)
   line.card_seat.arm = forecast.arm
@@ -282,13 +261,13 @@ test "a card can't have moved to the arm that a parcel is going to be caught by"
 test "an older save's card may have swapped behind any kind of miss, which it still is" {
   var line = Line.new(1)
   line.slide_to(16)
-  while line.now < 118 { _ = line.tick() }
+  line.wait_until(118)
   expect line.throw_and_watch() is :caught(:card, _)
   line.switch_pouch()
   line.slide_to(tip)
   (tick, swaps_first) = each((492, false), (1320, true), (1326, false))
   if swaps_first { line.swap_arm() }
-  while line.now < tick { _ = line.tick() }
+  line.wait_until(tick)
   line.release()
 
   var unswapped = copy line, event: Event? = none

@@ -1,5 +1,6 @@
 // These tests read the whole screen, as a player does, so they also cover what the view passes in.
-import ./player { Player, Throw }
+import ./controls { Controls, Throw }
+import ./player { Player }
 import ./screen_rows {
   advice_on, arm_row, calendar_row, gauge_row, mark_rows, only_in, planet_row, scene_rows, spin_on,
   spin_row, timing_row,
@@ -10,7 +11,7 @@ import ./sling { Cargo, Seat }
 fn aiming(cargo: Cargo) -> Player {
   var player = Player.new()
   if cargo is :parcel { _ = player.press("\t") }
-  while player.state.timetable.passes().size < 2 { player.state.obey(:step) }
+  while player.state.timetable.passes().size < 2 { player.step() }
   player
 }
 
@@ -59,22 +60,17 @@ test "a reading is green up to its limit, and red above it" {
 
 test "the gauges keep their readings while the pouch flies" {
   var player = aiming(:card)
-  before = player.line_up()
+  before = player.wait_for_mid_window()
   _ = player.press(" ")
   expect player.watch(20).lines()[gauge_row] == before.lines()[gauge_row]
   expect player.state.game.line.activity is :flying(_)
-}
-
-// This asks the forecast, which is proved to be what happens, and doesn't use the timetable.
-fn is_caught_after(wait: Size, notch: Notch, mail: Line) -> Bool {
-  mail.aim()?.forecast(notch, wait) is some(best) and best.gap.allows_catch()
 }
 
 // Returns the waits after which some notch's throw is caught, with a list for each swing.
 fn swings(mail: Line) -> List<List<Size>> {
   var found = List<List<Size>>()
   for wait in 0..14 * ticks_per_day {
-    if not notches.any(notch => is_caught_after(wait, notch, mail)) { continue }
+    if not notches.any(notch => mail.would_be_caught(notch, wait)) { continue }
     if edit found.last() is some(swing) and wait - swing[0] < ticks_per_day {
       swing.push(wait)
     } else {
@@ -102,7 +98,7 @@ test "the pouch is above a mark exactly if its notch has a window on that swing"
       screen = player.screen()
       (arm, row) = (screen.lines()[arm_row], screen.lines()[mark_rows.0 + at])
       column = arm.char_list().find(if cargo is :card { '◆' } else { '■' }) else panic("no pouch")
-      ticks = swing.count(wait => is_caught_after(wait, notch, mail))
+      ticks = swing.count(wait => mail.would_be_caught(notch, wait))
       expect (row.char_list().get(column) else ' ')
         == if ticks >= 5 { '▲' } else if ticks > 0 { '△' } else { ' ' }
       expect row.starts_with(" in {swing[0] / 100}.{swing[0] / 10 % 10} days")
@@ -203,31 +199,26 @@ test "each half of a block on the timing strip is a tick whose throw is caught" 
     strip = frame.text().lines()[timing_row].char_list()
     green = only_in(palette.good, frame)[timing_row].char_list()
     bar = " Let go       ".size
-    expect strip[bar]
-      == if is_caught_after(0, window.notch, player.state.game.line) { '█' } else { '┃' }
+    expect strip[bar] == if player.would_be_caught(window.notch) { '█' } else { '┃' }
     expect strip.size == 79
     for at, block in strip[bar + 1..] {
       expect (green[bar + 1 + at] == block) == (block != '·')
-      expect (block is '█' | '▌')
-        == is_caught_after(1 + 2 * at, window.notch, player.state.game.line)
-      expect (block is '█' | '▐')
-        == is_caught_after(2 + 2 * at, window.notch, player.state.game.line)
+      expect (block is '█' | '▌') == player.would_be_caught(window.notch, 1 + 2 * at)
+      expect (block is '█' | '▐') == player.would_be_caught(window.notch, 2 + 2 * at)
     }
   }
 }
 
 test "the route shows each sling's own spin, and where the card and the parcels are" {
   var player = aiming(:card)
-  _ = player.line_up()
-  _ = player.press(" ")
-  while player.state.game.line.activity is :flying(_) { player.state.obey(:step) }
+  player.throw_mid_window()
 
   // Jupiter wastes its parcel, and Mars two throws from the tip.
   for keys in ["\t" + "a".repeat(20), "d".repeat(20), ""] {
     _ = player.press(keys)
-    while player.outcome() is :caught(_, _) { player.state.obey(:step) }
+    while player.outcome() is :caught(_, _) { player.step() }
     _ = player.press(" ")
-    while player.state.game.line.aim() is none { player.state.obey(:step) }
+    player.wait_for_aim()
   }
 
   screen = player.screen()

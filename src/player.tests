@@ -4,11 +4,20 @@ import random
 import extra/term_ui as ui
 import extra/tui { Frame }
 import ./app { App, frame_time }
-import ./line { Event }
-import ./sling { Notch, tip }
+import ./controls { Controls, Throw, watch_flight }
+import ./line { Event, Line, Way }
 import ./view
 
 pub data Player { state: App, session: ui.Session }
+
+// These moves go straight to the app, since drawing a screen for each would be slow.
+pub Player is Controls {
+  fn mail(self) -> read Line { @state.game.line }
+  fn nudge(edit self, way: Way) { @state.nudge(way) }
+  fn let_go(edit self) { @state.let_go() }
+  fn step(edit self) { @state.step() }
+  fn run_on(edit self) { @state.run_on() }
+}
 
 pub fn Player.new(seed: Int? = 1) -> Player {
   var player = Player { state: App.new(seed), session: ui.Session.new((80, 24)) }
@@ -44,60 +53,28 @@ pub fn Player.watch(edit self, frames: Size) -> Text {
 }
 
 // Pauses, and steps to the middle of the next window. Returns the screen at that instant.
-pub fn Player.line_up(edit self) -> Text {
-  while @state.timetable.windows.is_empty() { @state.obey(:step) }
+pub fn Player.wait_for_mid_window(edit self) -> Text {
+  while @state.timetable.windows.is_empty() { @step() }
   window = @state.timetable.windows[0]
   _ = @press("a".repeat(20) + "d".repeat(window.notch - 1))
-  while @state.game.line.now < (window.first + window.last) / 2 { @state.obey(:step) }
+  @wait_until((window.first + window.last) / 2)
   @screen()
 }
 
+// Presses Space in the middle of the next window, and lets the flight run to its end.
+pub fn Player.throw_mid_window(edit self) {
+  _ = @wait_for_mid_window()
+  _ = @press(" ")
+  while @state.game.line.activity is :flying(_) { @run_on() }
+}
+
 pub fn Player.deliver(edit self) {
-  while @state.game.delivery() is none {
-    _ = @line_up()
-    _ = @press(" ")
-    while @state.game.line.activity is :flying(_) { @state.next_frame() }
-  }
-}
-
-pub fn Player.slide_to(edit self, notch: Notch) {
-  while @state.game.line.aim() is some(aim) and aim.seat.notch != notch {
-    @state.obey(:slide(if aim.seat.notch < notch { :toward_tip } else { :toward_hub }))
-  }
-}
-
-pub fn Player.wait_until(edit self, tick: Size) {
-  while @state.game.line.now < tick { @state.obey(:step) }
-}
-
-// A throw's notch and tick.
-pub type Throw = (Notch, Size)
-
-// With seed 1, these deliver the first two cards, for 194 and 209 points.
-pub const first_card: List<Throw> = [(16, 118), (17, 492), (14, 867), (16, 1729), (17, 2200)]
-pub const second_card: List<Throw> = [(20, 2895), (15, 3615), (18, 4131), (13, 4535), (19, 5786)]
-
-// Makes each throw, and steps to the end of its flight.
-pub fn Player.throw_all(edit self, throws: [Throw]) {
-  for (notch, tick) in throws {
-    @wait_until(tick)
-    @slide_to(notch)
-    @state.obey(:release)
-    while @state.game.line.activity is :flying(_) { @state.obey(:step) }
-  }
+  while @state.game.delivery() is none { @throw_mid_window() }
 }
 
 pub fn Player.expect_catch(edit self, throw: Throw, tick: Size, news: Str) {
   @throw_all([throw])
   expect @state.game.line.now == tick and @screen().contains(news)
-}
-
-// Throws the pouch wide from the tip, and waits until there's one to aim again.
-pub fn Player.waste_throw(edit self) {
-  @slide_to(tip)
-  while @state.game.line.aim()?.forecast(tip, 0) is not none { @state.obey(:step) }
-  @state.obey(:release)
-  while not @state.game.line.is_aiming() { @state.next_frame() }
 }
 
 // Makes one move of a careless player, after which there's a pouch to aim.
@@ -113,7 +90,7 @@ pub fn Player.wander(edit self, edit rng: random.Rng) {
   }
 
   if @state.game.delivery() is not none { _ = @press("\r") }
-  while not @state.game.line.is_aiming() { @state.obey(:step) }
+  @wait_for_aim()
 }
 
 // Returns a copy of the game, in which to try a key.
@@ -128,8 +105,5 @@ pub fn Player.outcome(self) -> Event {
   var twin = @twin()
   _ = twin.press(" ")
   var mail = copy twin.state.game.line
-  expect mail.activity is :flying(_)
-  loop {
-    if mail.tick() is some(event) { return event }
-  }
+  watch_flight(edit mail)
 }

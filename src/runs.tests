@@ -4,9 +4,9 @@ import server/scenarios {
   HostProcess, becomes_true, read_file, read_file_bytes, set_disk_fault, start_command, wait,
   write_file,
 }
+import ./controls { Throw, first_card, second_card }
 import ./game { Game }
 import ./main
-import ./player { Throw, first_card, second_card }
 import ./save_format
 import ./screen_rows { mark_rows, spin_row }
 import ./trail

@@ -1,6 +1,7 @@
 import random
 import ./app { App, Command }
-import ./player { Player, first_card, second_card }
+import ./controls { Controls, first_card, second_card }
+import ./player { Player }
 import ./screen_rows { marks_on }
 
 // A second round, with two cards delivered, one returned, and the fourth in flight.

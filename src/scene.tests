@@ -1,3 +1,4 @@
+import ./controls { Controls }
 import ./screen_rows { only_in }
 
 // Returns the column and row of each cell that shows this mark.
@@ -27,8 +28,7 @@ test "each pouch is drawn once and where it is, from its arm to the tip that cat
   cargo = each(Cargo.all)
   var mail = Line.new(1)
   if cargo is :parcel { mail.switch_pouch() }
-  for _ in 14..19 { mail.slide(:toward_tip) }
-  while not (mail.aim()?.forecast(19, 0)?.gap.allows_catch() else false) { _ = mail.tick() }
+  _ = mail.wait_for_catch([19])
 
   (mark, thrower, catcher) = if cargo is :card { ('◆', 0, 1) } else { ('■', 1, 0) }
   seat = mail.slings[thrower].motion(Seat { arm: :first, notch: 19 })
@@ -50,10 +50,9 @@ test "each pouch is drawn once and where it is, from its arm to the tip that cat
 
 test "a missed card is towed from where it was lost to its seat" {
   var mail = Line.new(1)
-  for _ in 0..10 { mail.slide(:toward_hub) }
+  mail.slide_to(4)
   start = mail.slings[0].motion(mail.card_seat)
-  mail.release()
-  while mail.tick() is none {}
+  mail.throw_now()
   expect cells_with('◆', mail, between_earth_and_mars) == [cell_of(start.after(mail.now).position)]
 
   for _ in 1..tow_ticks { _ = mail.tick() }
@@ -69,8 +68,7 @@ fn is_inked(rows: [Text], cell: (Int, Int)) -> Bool {
 
 test "a green aim runs to a ring of 250 km, around the place where the tip then catches the card" {
   var mail = Line.new(1), frame = Frame.new((80, 15))
-  for _ in 14..19 { mail.slide(:toward_tip) }
-  while not (mail.aim()?.forecast(19, 0)?.gap.allows_catch() else false) { _ = mail.tick() }
+  _ = mail.wait_for_catch([19])
   draw(edit frame, mail, between_earth_and_mars)
   green = only_in(palette.good, frame)
 
@@ -90,7 +88,7 @@ test "a green aim runs to a ring of 250 km, around the place where the tip then 
 
 test "both arms of a sling are drawn to their tips" {
   var mail = Line.new(each(0..4)), frame = Frame.new((80, 15))
-  for _ in 0..tip { mail.slide(:toward_hub) }
+  mail.slide_to(1)
   draw(edit frame, mail, between_earth_and_mars)
   cable = only_in(palette.of_planet(:mars), frame)
   for arm in Arm.all {

@@ -1,4 +1,5 @@
 // These tests press S, and read the screen as a player does.
+import ./controls { Controls }
 import ./player { Player }
 import ./screen_rows { marks_on, scene_on, spin_on }
 import ./timetable { Timetable }

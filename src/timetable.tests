@@ -1,3 +1,4 @@
+import ./controls { Controls, watch_flight }
 import ./line { Line }
 import ./sling { Cargo }
 
@@ -5,12 +6,9 @@ fn Timetable.follow(edit self, mail: Line) { @update(mail.aim(), mail.now) }
 
 // Plays the throw out on a copy of the line.
 fn is_caught(take mail: Line, notch: Notch) -> Bool {
-  for _ in 0..tip { mail.slide(:toward_hub) }
-  for _ in 1..notch { mail.slide(:toward_tip) }
+  mail.slide_to(notch)
   mail.release()
-  loop {
-    if mail.tick() is some(event) { return event is :caught(_, _) }
-  }
+  watch_flight(edit mail) is :caught(_, _)
 }
 
 test "a throw is caught exactly when the timetable says so" {
@@ -25,7 +23,7 @@ test "a throw is caught exactly when the timetable says so" {
       // Playing out every throw is slow, so it's done around the windows and on a sample.
       is_near = table_now.is_open(notch, mail.now + 2) or mail.now % 97 == 0
       if is_open or is_near { expect is_open == is_caught(mail, notch) }
-      expect is_open == (mail.aim()?.forecast(notch, 0) is some(best) and best.gap.allows_catch())
+      expect is_open == mail.would_be_caught(notch)
       if is_open { catches += 1 }
     }
 

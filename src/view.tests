@@ -1,5 +1,6 @@
+import ./controls { Controls, first_card, second_card }
 import ./line
-import ./player { Player, first_card, second_card }
+import ./player { Player }
 import ./screen_rows { news_on, scene_on }
 
 test "two slings are on the screen, and they turn" {
@@ -59,7 +60,7 @@ test "the screen shows the birthday, each sling's spin, the throw's cost and the
 
 test "the gauges show the gap that the catch then has" {
   var player = Player.new()
-  screen = player.line_up()
+  screen = player.wait_for_mid_window()
   expect screen.contains("NOW █")
   _ = player.press(" ")
   expect player.watch(110).contains("Mars caught the card")
@@ -122,12 +123,7 @@ test "a key that has no job changes nothing" {
 
 test "the picture follows the card to the next leg" {
   var player = Player.new()
-  for _ in 0..2 {
-    _ = player.line_up()
-    _ = player.press(" ")
-    while player.state.game.line.activity is :flying(_) { player.state.next_frame() }
-  }
-
+  for _ in 0..2 { player.throw_mid_window() }
   expect player.state.game.line.stop == 2
   picture = scene_on(player.watch(40))
   expect picture.count("●") == 2 and picture.count("◆") == 1
@@ -184,7 +180,7 @@ test "P stops the clock, a dot steps it, and F hurries it until it's pressed aga
   expect player.watch(10).contains("Paused.") and player.state.game.line.now == 2
 
   // A hurry ends when a window is near, so this one starts after the first has passed.
-  while player.state.game.line.now < 200 { player.state.obey(:step) }
+  player.wait_until(200)
   _ = player.press("f")
   expect player.watch(1).contains("Hurrying") and player.state.game.line.now == 215
   _ = player.press("f")
@@ -201,7 +197,7 @@ test "R asks before it returns the card" {
 test "returning a card keeps the lost spin, the date and the angles, whatever the card is doing" {
   var player = Player.new()
   _ = player.press("dddddd ")
-  for _ in 0..each(0, 300, 2000) { player.state.obey(:step) }
+  player.wait_until(each(0, 300, 2000))
   left = copy player.state.game.line
   screen = player.press("ry")
   expect screen.contains("Card 2") and screen.contains(" 80%") and screen.count("100%") == 5
@@ -210,10 +206,9 @@ test "returning a card keeps the lost spin, the date and the angles, whatever th
 
 test "a parcel that was promised a catch gets it, even if R or E, and Y, are pressed as it flies" {
   var player = Player.new()
-  _ = player.press("dddddd ")
-  while not player.state.game.line.is_aiming() { player.state.next_frame() }
+  player.waste_throw()
   _ = player.press("\t")
-  expect player.screen().contains(" 80%") and player.line_up().contains("NOW")
+  expect player.screen().contains(" 80%") and player.wait_for_mid_window().contains("NOW")
   expect player.press(" ry").contains("The card can't be returned while a parcel is on its way.")
   expect player.press("ey").contains("The round can't be ended while a parcel is on its way.")
   expect player.watch(110).contains("Earth caught the parcel")
