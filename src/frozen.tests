@@ -1,11 +1,9 @@
 // These tests run the real main on a simulated machine, whose terminal can stop taking output.
 import tasks
 import unix
-import extra/tui
-import server/scenarios { HostProcess, becomes_true, read_file_bytes, start_command, wait }
-import ./game { Game }
+import server/scenarios { HostProcess, wait }
+import ./machine { launch, press, saved, screen, scrollback }
 import ./main
-import ./save_format
 
 shared port Wire = Buffer { limit, accept }
 
@@ -58,23 +56,11 @@ fn freezable_main() -> u8 {
   with Stdout = Freezable {} { main.main() }
 }
 
-fn screen(run: HostProcess) -> Text {
-  var pane = tui.Pane.new(80, 24, 0)
-  _ = pane.push(run.terminal_output().bytes)
-  pane.frame(0).text()
-}
-
-fn saved() -> Game {
-  save_format.decode(read_file_bytes("game") else panic("there's no save"))
-}
-
 // Runs the scene on a game that has been swapped and stepped to tick 300, and is paused.
 fn in_play(scene: fn(HostProcess)) {
   scenarios.run(freezable_main, autostart: false, scene: () => {
-    run = start_command("--seed 1 --save game", has_terminal: true)
-    expect becomes_true(1s, () => screen(run).contains("Enter plays"))
-    run.type_text("\rps" + ".".repeat(300))
-    expect becomes_true(1s, () => screen(run).contains("Jan 4"))
+    run = launch("Enter plays")
+    _ = press(run, "\rps" + ".".repeat(300), "Jan 4")
     scene(run)
   })
 }
@@ -177,8 +163,6 @@ test "a terminal that thaws soon after Q or a signal is put back, and gets the r
     wait(2s)
     Wire.limit(none)
     expect run.wait_for_exit(1s) == if is_signaled { 143 } else { 0 }
-    output = run.terminal_output()
-    (_, some(printed)) = output.cut_text("\x1b[?1049l") else panic("the screen wasn't left")
-    expect printed.count("returned") == 8
+    expect scrollback(run.terminal_output()).count("returned") == 8
   })
 }

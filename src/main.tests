@@ -3,6 +3,7 @@ import sockets { FakeSignals }
 import system { FakeDisk, FakeEnv, FakeLog, FakeStdin, FakeStdout }
 import unix { FakeTerminal }
 import ./app { Command }
+import ./machine { scrollback }
 
 fn env_with_home() -> FakeEnv {
   var env = FakeEnv.new()
@@ -64,12 +65,6 @@ fn keys_to_deliver(edit rehearsal: App) -> Text {
   keys
 }
 
-// Returns what was printed once the game's screen had gone.
-fn scrollback() -> Text {
-  (_, some(printed)) = Stdout.out.cut_bytes("\x1b[?1049l") else panic("the screen wasn't left")
-  printed.utf8_lossy()
-}
-
 test "a delivery's trail is printed after the game, however the game is ended" {
   run_as_written()
   set_time_limit(120s)
@@ -93,7 +88,7 @@ test "a delivery's trail is printed after the game, however the game is ended" {
     }
   }
 
-  printed = scrollback()
+  printed = scrollback(Stdout.out.utf8_lossy())
   expect printed.contains("Card 1, for Grandma Thalassa on Neptune\n")
   expect printed.contains("│ NEPTUNE │") and printed.contains("HAPPY BIRTHDAY!")
 }
@@ -116,7 +111,8 @@ test "every delivery's trail is printed once and in order, and a returned card h
   Env.arguments = ["--seed", "1"]
   Stdin.after(1s, keys + "q")
   expect main() == 0
-  expect scrollback().ends_with(trails) and scrollback().count("Card ") == 3
+  printed = scrollback(Stdout.out.utf8_lossy())
+  expect printed.ends_with(trails) and printed.count("Card ") == 3
   expect ["Card 1, ", "Card 3, ", "Card 4, "].all(title => trails.contains(title))
 }
 
@@ -128,7 +124,7 @@ test "trails and reports are printed once each and in order, over several rounds
   Env.arguments = ["--seed", "1"]
   Stdin.after(1s, "\r{card}\r{"ry".repeat(7)}\r{"ry".repeat(8)}\r{card}q")
   expect main() == 0
-  marks = scrollback().lines().filter_map(row => {
+  marks = scrollback(Stdout.out.utf8_lossy()).lines().filter_map(row => {
     if row.contains("NEPTUNE") {
       "trail"
     } else if row.contains("this round") {

@@ -1,11 +1,10 @@
 // These tests run the real main several times over, on a simulated machine with one disk.
-import extra/tui
 import server/scenarios {
-  HostProcess, becomes_true, read_file, read_file_bytes, set_disk_fault, start_command, wait,
-  write_file,
+  HostProcess, read_file, read_file_bytes, set_disk_fault, start_command, wait, write_file,
 }
 import ./controls { Throw, first_card, second_card }
 import ./game { Game }
+import ./machine { launch, press, saved, screen, scrollback, usual_options }
 import ./main
 import ./save_format
 import ./screen_rows { mark_rows, spin_row }
@@ -17,45 +16,16 @@ fn on_machine(settings: [Str] = [], scene: fn()) {
   scenarios.run(main.main, autostart: false, settings: settings, scene: scene)
 }
 
-fn screen(run: HostProcess) -> Text {
-  var pane = tui.Pane.new(80, 24, 0)
-  _ = pane.push(run.terminal_output().bytes)
-  pane.frame(0).text()
-}
-
-// Types the keys, and returns the screen once it shows the text.
-fn press(run: HostProcess, keys: Str, expected: Str) -> Text {
-  run.type_text(keys)
-  _ = becomes_true(1s, () => screen(run).contains(expected))
-  shown = screen(run)
-  expect shown.contains(expected)
-  shown
-}
-
-const usual_options = "--seed 1 --save game"
-
-fn launch(expected: Str, options: Str = usual_options) -> HostProcess {
-  run = start_command(options, has_terminal: true)
-  _ = press(run, "", expected)
-  run
-}
-
 // Returns what was printed once the game's screen had gone.
 fn quit(run: HostProcess, exit_code: Int = 0) -> Text {
   run.type_text("q")
   expect run.wait_for_exit(1s) == exit_code
-  output = run.terminal_output()
-  (_, some(printed)) = output.cut_text("\x1b[?1049l") else panic("the screen wasn't left")
-  printed.replace("\r", "")
+  scrollback(run.terminal_output()).replace("\r", "")
 }
 
 fn kill(run: HostProcess) {
   run.signal(:kill)
   expect run.wait_for_exit(1s) is not none
-}
-
-fn saved(path: Str = "game") -> Game {
-  save_format.decode(read_file_bytes(path) else panic("there's no save"))
 }
 
 // Returns the keys that make these throws, and step the clock from `start` to `end`.
