@@ -2,42 +2,33 @@
 //
 // Keep this to starting, a key or two, quitting and going on. Test whole screens with a ui.Session.
 import io
-import extra/tui
-import ./pty { expect_exit, launch, program, wait_for }
+import ./pty { launch, program }
 
 fn play_and_quit(state_home: Path) {
-  child = launch("{program()}", state_home)
-  terminal = Exec.stream(child, :input) else panic("it has no terminal")
-  var screen = tui.Pane.new(80, 24, 0)
-  wait_for(terminal, edit screen, "Enter plays")
+  var run = launch("{program()}", state_home)
+  run.wait_for("Enter plays")
 
   // A throw from beside the hub is too slow for any tip, whichever way the slings point.
-  terminal.add("\raaaaaaaaaaaaa ".bytes)
-  wait_for(terminal, edit screen, "The card missed")
-  wait_for(terminal, edit screen, "Earth arm")
+  run.press("\raaaaaaaaaaaaa ")
+  run.wait_for("The card missed")
+  run.wait_for("Earth arm")
   start_on_file_in_use(state_home)
-  terminal.add("\t".bytes)
-  wait_for(terminal, edit screen, "Mars arm")
-  terminal.add("q".bytes)
-  expect_exit(child, terminal, 0)
+  run.press("\t")
+  run.wait_for("Mars arm")
+  run.quit()
 }
 
 fn start_on_file_in_use(state_home: Path) {
-  child = launch("{program()}", state_home)
-  terminal = Exec.stream(child, :input) else panic("it has no terminal")
-  var screen = tui.Pane.new(400, 24, 0)
-  wait_for(terminal, edit screen, "slingshot/game: another run is using it")
-  expect_exit(child, terminal, 1)
+  var run = launch("{program()}", state_home, screen_columns: 400)
+  run.wait_for("slingshot/game: another run is using it")
+  run.expect_exit(1)
 }
 
 fn go_on(state_home: Path) {
-  child = launch("{program()}", state_home)
-  terminal = Exec.stream(child, :input) else panic("it has no terminal")
-  var screen = tui.Pane.new(80, 24, 0)
-  wait_for(terminal, edit screen, "Paused.")
-  wait_for(terminal, edit screen, "Mars arm")
-  terminal.add("q".bytes)
-  expect_exit(child, terminal, 0)
+  var run = launch("{program()}", state_home)
+  run.wait_for("Paused.")
+  run.wait_for("Mars arm")
+  run.quit()
 }
 
 fn main() {
