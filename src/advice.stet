@@ -1,57 +1,9 @@
-// The two lines of words under the instruments: what has just happened, and what to do next.
-import extra/tui { Run }
-import ./line { Aim, Event, Line }
-import ./meeting { Gap, can_reach, catch_km, catch_km_per_day }
-import ./palette
+// The line of advice under the news, which says what to do next.
+import ./line { Aim, Line }
+import ./meeting { can_reach, catch_km_per_day }
 import ./panel { countdown, marked_passes }
 import ./sling { tip }
 import ./timetable { Timetable, Window }
-import ./trail
-
-// Describes an event, given the line as it is just afterward.
-pub fn report(event: Event, mail: Line) -> Run {
-  name = mail.slings[mail.stop].planet.title
-  match event {
-    :caught(:card, gap) => {
-      Run {
-        text: "{trail.stars(gap)} {name} caught the card, {readings(gap)}.",
-        style: palette.good,
-      }
-    }
-    :caught(:parcel, gap) => {
-      Run { text: "{name} caught the parcel, {readings(gap)}, and wound up.", style: palette.good }
-    }
-    :missed(cargo, gap) => Run {
-      text: "The {cargo.name} missed: {fault(gap)}.",
-      style: palette.bad,
-    }
-  }
-}
-
-pub fn wait_for_parcel(refusal: Str) -> Run {
-  Run { text: "{refusal} while a parcel is on its way.", style: palette.wary }
-}
-
-pub fn no_swap() -> Run {
-  Run { text: "The card can't swap until the parcel is lost or reeled in.", style: palette.wary }
-}
-
-pub fn no_parcel() -> Run {
-  Run { text: "There's no parcel left for this sling.", style: palette.wary }
-}
-
-fn readings(gap: Gap) -> Text { "{gap.km} km and {gap.km_per_day} km/day off" }
-
-fn fault(nearest: Gap?) -> Text {
-  gap = nearest else return "it never came near a tip"
-  var faults = List<Text>()
-  if gap.km > catch_km { faults.push("{gap.km - catch_km} km too far") }
-  if gap.km_per_day > catch_km_per_day {
-    faults.push("{gap.km_per_day - catch_km_per_day} km/day too much speed difference")
-  }
-
-  faults.join(", and ")
-}
 
 pub fn swap_for(window: Window, now: Size) -> Text {
   "Press S to swap the card's arm, for a window {countdown(window, now)}."

@@ -1,5 +1,6 @@
 import random
 import ./controls { Controls }
+import ./news
 import ./player { Player }
 import ./screen_rows { advice_on, marks_on }
 import ./sling { Notch, Seat, Sling }
@@ -80,21 +81,6 @@ test "the advice says to wait only if that can help, and to give up only if noth
   expect words.contains("E ends the round") == (not out and not back)
 }
 
-test "a catch and a miss are reported with their readings" {
-  mail = Line.new(1)
-  expect report(:caught(:card, Gap { km: 130, km_per_day: 20 }), mail).text
-    == "★★☆ Earth caught the card, 130 km and 20 km/day off."
-  expect report(:missed(:parcel, Gap { km: 260, km_per_day: 20 }), mail).text
-    == "The parcel missed: 10 km too far."
-}
-
-test fault {
-  none                             => "it never came near a tip"
-  Gap { km: 260, km_per_day: 400 } => "10 km too far"
-  Gap { km: 250, km_per_day: 401 } => "1 km/day too much speed difference"
-  Gap { km: 251, km_per_day: 402 } => "1 km too far, and 2 km/day too much speed difference"
-}
-
 test "a tired sling suggests its parcel, and the catch is reported" {
   var mail = Line.new(1), windows = Timetable.new()
   for _ in 0..2 { mail.waste_throw() }
@@ -116,7 +102,7 @@ test "a tired sling suggests its parcel, and the catch is reported" {
   mail.release()
   while mail.activity is :flying(_) {
     if mail.tick() is some(event) {
-      expect report(event, mail).text.starts_with("Earth caught the parcel")
+      expect news.describe(event, mail).text.starts_with("Earth caught the parcel")
     }
   }
 

@@ -1,35 +1,16 @@
 // A sitting at the game: what the player asks for, and how fast time runs.
 import extra/tui { Run }
-import ./advice
 import ./best { Best }
+import ./commands { Command, Dialog }
 import ./game { Delivery, Game, Report }
-import ./line { Line, Way, last_stop }
+import ./line { last_stop }
+import ./news { News, describe }
 import ./space { ticks_per_day }
 import ./timetable { Timetable, Window, horizon }
 
 pub const frame_time = 30ms
 
 pub type Pace = running | paused | hurrying(until: Size)
-
-// Time stands still while a dialog is open.
-pub type Dialog = help | confirm_return | confirm_end
-
-pub type Command =
-  | slide(Way)
-  | swap_arm
-  | release
-  | switch_pouch
-  | hurry
-  | pause
-  | step
-  | next_card
-  | end_round
-  | next_round
-  | open(Dialog)
-  | close_dialog
-
-// A refusal is kept as its command, so that it's only shown while that would still be refused.
-type News = outcome(Run) | refused(Command)
 
 // What's printed when the player quits.
 pub type Printout = trail(Delivery) | report(Report)
@@ -177,7 +158,7 @@ pub fn App.obey(edit self, command: Command) {
       (@pace, @news, @dialog, @is_save_due) = (:running, none, none, true)
     }
     _ if @game.is_over => {}
-    _ if refusal(command, @game.line) is not none => @news = :refused(command)
+    _ if command.refusal(@game.line) is not none => @news = :refused(command)
     :slide(way) => @game.slide(way)
     :swap_arm => {
       @game.swap_arm()
@@ -211,27 +192,7 @@ pub fn App.obey(edit self, command: Command) {
   @update_timetable()
 }
 
-// Returns why this command can't be obeyed just now, if there's a reason to give.
-fn refusal(command: Command, mail: Line) -> Run? {
-  match command {
-    :swap_arm if mail.is_parcel_out() => advice.no_swap()
-    :switch_pouch if not mail.has_parcel[mail.stop] => advice.no_parcel()
-    :next_card | :open(:confirm_return) if mail.is_parcel_flying() => {
-      advice.wait_for_parcel("The card can't be returned")
-    }
-    :end_round | :open(:confirm_end) if mail.is_parcel_flying() => {
-      advice.wait_for_parcel("The round can't be ended")
-    }
-    else => none
-  }
-}
-
-pub fn App.headline(self) -> Run? {
-  match try @news {
-    :outcome(words) => words
-    :refused(command) => refusal(command, @game.line)
-  }
-}
+pub fn App.headline(self) -> Run? { @news?.headline(@game.line) }
 
 pub fn App.next_frame(edit self) {
   claim @game.line.has_no_new_parcels_since(old @game.line)
@@ -272,7 +233,7 @@ fn App.tick(edit self) {
   claim @game.line.now <= old @game.line.now + 1
 
   event = @game.tick() else return
-  @news = :outcome(advice.report(event, @game.line))
+  @news = :outcome(describe(event, @game.line))
   if @game.delivery() is some(delivery) {
     @printouts.push(:trail(delivery))
     @is_save_due = true

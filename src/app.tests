@@ -65,7 +65,7 @@ test "F just before a window doesn't skip it" {
   expect app.game.line.now <= window.first and app.pace is :running
 }
 
-fn has_open_window(mail: Line) -> Bool {
+fn has_open_window(mail: line.Line) -> Bool {
   aim = mail.aim() else return false
   timetable.matching_notches(aim).any(notch => mail.would_be_caught(notch))
 }

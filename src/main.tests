@@ -2,7 +2,7 @@
 import sockets { FakeSignals }
 import system { FakeDisk, FakeEnv, FakeLog, FakeStdin, FakeStdout }
 import unix { FakeTerminal }
-import ./app { Command }
+import ./commands { Command }
 import ./machine { scrollback }
 
 fn env_with_home() -> FakeEnv {

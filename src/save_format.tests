@@ -1,5 +1,6 @@
 import random
-import ./app { App, Command }
+import ./app { App }
+import ./commands { Command }
 import ./controls { Controls, first_card, second_card }
 import ./player { Player }
 import ./screen_rows { marks_on }
