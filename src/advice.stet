@@ -1,28 +1,37 @@
 // The line of advice under the news, which says what to do next.
+import ./app { App }
+import ./game { Game }
 import ./line { Aim, Line }
 import ./meeting { can_reach, catch_km_per_day }
 import ./panel { countdown, marked_passes }
 import ./sling { tip }
 import ./timetable { Timetable, Window }
 
-pub fn swap_for(window: Window, now: Size) -> Text {
-  "Press S to swap the card's arm, for a window {countdown(window, now)}."
-}
+// Returns none under a trail or a report, where there's no move to make.
+pub fn next_move(state: App) -> Text? {
+  mail = state.game.line
+  if state.game.is_over or mail.activity is :delivered { return none }
+  is_hurrying = state.pace is :hurrying(_)
 
-pub fn next_move(mail: Line, windows: Timetable, is_last_card: Bool = false) -> Text {
+  // A swap is free, so it comes before any talk of waiting or giving up.
+  if state.window_by_swapping() is some(window) {
+    swap = "Press S to swap the card's arm, for a window {countdown(window, mail.now)}."
+    return if is_hurrying { "Hurrying. {swap}" } else { swap }
+  }
+
+  if is_hurrying { return "Hurrying to the next window. F stops." }
   match mail.activity {
-    :aiming_card | :aiming_parcel(_) => {
-      while_aiming(mail.aim() else panic("a pouch is being aimed"), mail, windows, is_last_card)
-    }
     :flying(flight) => "The {flight.cargo.name} is away..."
     :towing(_) => "A tug is towing the card back. That takes days, and the spin is gone."
     :reeling(_) => "Reeling the parcel in..."
-    :delivered => "Delivered!"
+    else => while_aiming(state.game, state.timetable)
   }
 }
 
-fn while_aiming(aim: Aim, mail: Line, windows: Timetable, is_last_card: Bool) -> Text {
-  if windows.windows.is_empty() { return without_window(aim, mail, is_last_card) }
+fn while_aiming(game: Game, windows: Timetable) -> Text {
+  mail = game.line
+  aim = mail.aim() else panic("a pouch is being aimed")
+  if windows.windows.is_empty() { return without_window(aim, mail, game.card.is_last()) }
   notch = aim.seat.notch
   if windows.is_open(notch, mail.now) { return "Now! Press Space." }
 

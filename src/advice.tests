@@ -1,58 +1,60 @@
 import random
 import ./controls { Controls }
-import ./news
 import ./player { Player }
-import ./screen_rows { advice_on, marks_on }
+import ./screen_rows { advice_on, marks_on, news_on }
 import ./sling { Notch, Seat, Sling }
 import ./space { full_turn }
 
-fn advice_for(mail: Line) -> Text {
-  var windows = Timetable.new()
-  windows.update(mail.aim(), mail.now)
-  next_move(mail, windows)
+// Wearing slings down is much quicker on a bare game, which is then opened to read its screen.
+fn advice_for(game: Game) -> Text {
+  var player = Player.resume(game)
+  advice_on(player.screen())
+}
+
+fn Player.advice_at(edit self, notch: Notch) -> Text {
+  @slide_to(notch)
+  advice_on(@screen())
 }
 
 test "the advice leads to a window" {
-  var mail = Line.new(1)
-  expect advice_for(mail) == "Slide the card → to a ▲, to meet Mars's tip."
-  mail.slide_to(16)
-  expect advice_for(mail).starts_with("Lined up.")
-  mail.slide_to(17)
-  expect advice_for(mail) == "Slide the card ← to a ▲, to meet Mars's tip."
+  var player = Player.paused()
+  expect player.advice_at(14) == "Slide the card → to a ▲, to meet Mars's tip."
+  expect player.advice_at(16).starts_with("Lined up.")
+  expect player.advice_at(17) == "Slide the card ← to a ▲, to meet Mars's tip."
 }
 
 // The first window has two ticks, at the tip. Notches 15 and 16 have five on the next swing.
 test "the advice points to a ▲, and not to a narrow window that comes before it" {
-  var mail = Line.new(7)
-  mail.slide_to(18)
-  expect advice_for(mail) == "Slide the card ← to a ▲, to meet Mars's tip."
+  var player = Player.paused(7)
+  expect player.advice_at(18) == "Slide the card ← to a ▲, to meet Mars's tip."
 }
 
 test "a sling that's too slow points to its parcel, and then to a fresh start" {
-  var mail = Line.new(1)
-  for _ in 0..3 { mail.waste_throw() }
-  expect advice_for(mail) == "Earth is too slow for Mars's tip. Tab: wind it up with a parcel."
-  mail.switch_pouch()
-  mail.waste_throw()
-  mail.waste_throw()
-  expect advice_for(mail).ends_with("R returns the card, and brings parcels.")
-  expect next_move(mail, Timetable.new(), is_last_card: true).ends_with("and ends the round.")
+  (cards_returned, remedy) = each((0, "brings parcels."), (7, "ends the round."))
+  var game = Game.new(1)
+  for _ in 0..cards_returned { game.post_next_card() }
+  for _ in 0..3 { game.waste_throw() }
+  expect advice_for(game) == "Earth is too slow for Mars's tip. Tab: wind it up with a parcel."
+  game.switch_pouch()
+  game.waste_throw()
+  game.waste_throw()
+  expect advice_for(game).ends_with("R returns the card, and {remedy}")
 }
 
-// Returns a line with a card on Earth's sling, once Earth and Mars have each wasted these throws.
-fn worn_line(by_earth: Int, by_mars: Int) -> Line {
-  var mail = Line.new(1)
-  mail.throw_all([(16, 118)])
-  for _ in 0..by_mars { mail.waste_throw() }
-  mail.post_card()
-  for _ in 0..by_earth { mail.waste_throw() }
-  mail
+// Returns a game with a card on Earth's sling, once Earth and Mars have each wasted these throws.
+fn worn_game(by_earth: Int, by_mars: Int) -> Game {
+  var game = Game.new(1)
+  game.throw_all([(16, 118)])
+  for _ in 0..by_mars { game.waste_throw() }
+  game.post_next_card()
+  for _ in 0..by_earth { game.waste_throw() }
+  game
 }
 
 test "the player is told when two neighbors are past reviving" {
-  var mail = worn_line(12, 12)
-  if each(false, true) { mail.switch_pouch() }
-  expect advice_for(mail) == "Earth and Mars are too slow to reach each other. E ends the round."
+  var game = worn_game(12, 12)
+  if each(false, true) { game.switch_pouch() }
+  expect advice_for(game) == "Earth and Mars are too slow to reach each other. E ends the round."
 }
 
 // A slow model: whether a pouch from the tip, let go at any degree of a turn, comes within 250 km
@@ -72,41 +74,27 @@ fn ever_reaches(thrower: Sling, catcher: Sling) -> Bool {
 
 test "the advice says to wait only if that can help, and to give up only if nothing can" {
   set_time_limit(120s)
-  var mail = worn_line(each(10, 11, 14), each(0, 11, 12, 14))
-  if each(false, true) { mail.switch_pouch() }
-  aim = mail.aim() else panic("a pouch is being aimed")
+  var game = worn_game(each(10, 11, 14), each(0, 11, 12, 14))
+  if each(false, true) { game.switch_pouch() }
+  aim = game.line.aim() else panic("a pouch is being aimed")
   (out, back) = (ever_reaches(aim.thrower, aim.catcher), ever_reaches(aim.catcher, aim.thrower))
-  words = advice_for(mail)
+  words = advice_for(game)
   expect out or not words.contains("F hurries")
   expect words.contains("E ends the round") == (not out and not back)
 }
 
 test "a tired sling suggests its parcel, and the catch is reported" {
-  var mail = Line.new(1), windows = Timetable.new()
-  for _ in 0..2 { mail.waste_throw() }
-  mail.slide_to(1)
-  for _ in 0..2000 {
-    windows.update(mail.aim(), mail.now)
-    if not windows.windows.is_empty() { break }
-    _ = mail.tick()
-  }
-
-  expect next_move(mail, windows).contains("Tab")
-  mail.switch_pouch()
-  while not windows.is_open(14, mail.now) {
-    _ = mail.tick()
-    windows.update(mail.aim(), mail.now)
-  }
-
-  expect next_move(mail, windows) == "Now! Press Space."
-  mail.release()
-  while mail.activity is :flying(_) {
-    if mail.tick() is some(event) {
-      expect news.describe(event, mail).text.starts_with("Earth caught the parcel")
-    }
-  }
-
-  expect next_move(mail, windows) == "Reeling the parcel in..."
+  var player = Player.paused()
+  for _ in 0..2 { player.waste_throw() }
+  player.wait_until(player.mail().now + 2000)
+  expect marks_on(player.screen()).is_empty()
+  expect player.advice_at(1) == "Earth is too slow for Mars's tip. Tab: wind it up with a parcel."
+  _ = player.press("\t")
+  while not player.state.timetable.is_open(14, player.mail().now) { player.step() }
+  expect advice_on(player.screen()) == "Now! Press Space."
+  player.throw_now()
+  expect news_on(player.screen()).starts_with("Earth caught the parcel")
+  expect advice_on(player.screen()) == "Reeling the parcel in..."
 }
 
 test "the advice suggests a parcel below 75% of full spin, and not at it" {
@@ -190,11 +178,6 @@ test "wherever play leads, the advice names S alone just when only S would show 
   }
 
   expect would_help.count(it => it) >= 10 and would_help.count(it => not it) >= 10
-}
-
-fn Player.advice_at(edit self, notch: Notch) -> Text {
-  @slide_to(notch)
-  advice_on(@screen())
 }
 
 test "a △ beside a ▲ isn't lined up, and nor is a ▲ that comes after another" {

@@ -1,4 +1,5 @@
 import ./controls { Controls }
+import ./line { Line }
 
 fn started(seed: Int) -> App {
   var app = App.new(seed)
@@ -65,7 +66,7 @@ test "F just before a window doesn't skip it" {
   expect app.game.line.now <= window.first and app.pace is :running
 }
 
-fn has_open_window(mail: line.Line) -> Bool {
+fn has_open_window(mail: Line) -> Bool {
   aim = mail.aim() else return false
   timetable.matching_notches(aim).any(notch => mail.would_be_caught(notch))
 }

@@ -1,4 +1,3 @@
-import ./app { App }
 import ./controls { Controls }
 import ./player { Player }
 import ./space { ticks_per_day }
@@ -118,13 +117,13 @@ test "the line runs down without return mail, and keeps going with it" {
 
 test "a round with all eight cards delivered has a total that's the sum of all eight rows" {
   set_time_limit(120s)
-  var game = Game.new(1), player = Player.new()
+  var game = Game.new(1)
   for _ in 0..8 {
     expect game.deliver(winds_below_percent: 72) is not none
     game.post_next_card()
   }
 
-  player.state = App.resume(game, 1)
+  var player = Player.resume(game)
   screen = player.screen()
   points = screen.lines()
     .filter(row => row.contains(" on time ") or row.contains(" late "))

@@ -5,6 +5,7 @@ import extra/term_ui as ui
 import extra/tui { Frame }
 import ./app { App, frame_time }
 import ./controls { Controls, Throw, watch_flight }
+import ./game { Game }
 import ./line { Event, Line, Way }
 import ./view
 
@@ -32,8 +33,17 @@ pub fn Player.paused(seed: Int = 1) -> Player {
   player
 }
 
+// Opens this game as a later run would, which is paused.
+pub fn Player.resume(game: Game, seed: Int? = 1) -> Player {
+  var player = Player { state: App.resume(game, seed), session: ui.Session.new((80, 24)) }
+  _ = player.screen()
+  player
+}
+
 pub fn Player.frame(edit self) -> Frame {
-  @session.render((edit provider) => with ui.View = edit provider { view.show(edit @state) })
+  @session.render((edit provider) => with ui.View = edit provider {
+    view.show(edit @state, is_frozen: false)
+  })
 }
 
 pub fn Player.screen(edit self) -> Text { @frame().text() }

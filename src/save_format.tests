@@ -119,8 +119,7 @@ const save_from_before_swaps = [
 ]
 
 test "a game that was saved before there were swaps goes on as it did then" {
-  var player = Player.new()
-  player.state = App.resume(decode(save_from_before_swaps.join("")), none)
+  var player = Player.resume(decode(save_from_before_swaps.join("")), none)
   player.wait_until(2165)
   expect player.screen().contains("Mars caught the parcel, 100 km and 335 km/day off")
   player.throw_all([(15, 2495)])
@@ -150,8 +149,7 @@ const save_after_swap_in_flight = [
 
 test "a game that was saved after a swap in flight opens where it was, and its parcel misses" {
   saved = save_after_swap_in_flight.join("")
-  var player = Player.new()
-  player.state = App.resume(decode(saved), none)
+  var player = Player.resume(decode(saved), none)
   expect player.state.game.line.now == 2005 and encode(player.state.game) == saved.bytes
   for tick in [2006, 2327, 2328, 2330, 2387] {
     player.wait_until(tick)

@@ -14,7 +14,7 @@ import ./sling { winding_percent }
 import ./trail
 
 // This runs again after every key or timer, so it changes the state only inside a handler.
-pub fn show(edit state: App, is_frozen: Bool = false) {
+pub fn show(edit state: App, is_frozen: Bool) {
   // Whatever keys are pressed, a round's lost spin never returns for free, and no delivery is
   // forgotten.
   claim state.has_played_fair_since(old state)
@@ -94,28 +94,14 @@ fn centered(children: fn()) {
 
 // Under a trail or a report the two rows are blank, so that the picture stays where it was.
 fn show_advice_and_keys(state: App) {
-  is_in_play = not state.game.is_over and state.game.line.activity is not :delivered
-  ui.label(if is_in_play { prompt(state) } else { "" })
-  if not is_in_play {
+  words = advice.next_move(state)
+  ui.label(words else "")
+  if words is none {
     ui.label("")
   } else if state.pace is :paused {
     ui.label(paused_line)
   } else {
     ui.label(key_line, style: palette.muted)
-  }
-}
-
-fn prompt(state: App) -> Text {
-  // A swap is free, so it comes before any talk of waiting or giving up.
-  if state.window_by_swapping() is some(window) {
-    swap = advice.swap_for(window, state.game.line.now)
-    return if state.pace is :hurrying(_) { "Hurrying. {swap}" } else { swap }
-  }
-
-  match state.pace {
-    :running | :paused =>
-      advice.next_move(state.game.line, state.timetable, state.game.card.is_last())
-    :hurrying(_) => "Hurrying to the next window. F stops."
   }
 }
 

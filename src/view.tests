@@ -355,16 +355,15 @@ test "the advice and the keys are hidden under a report or a trail, and come bac
 
 // If a key puts up a message and changes nothing else, it has been refused.
 fn Player.refusal_of(self, key: Str) -> Text? {
-  var twin = @twin()
-  twin.state = App.resume(@state.game, 1)
+  var twin = Player.resume(@state.game)
   news = news_on(twin.press(key))
   if news.is_empty() or twin.state.game != @state.game { none } else { news }
 }
 
 // Steps to the end of a flight, a reel or a tow.
 fn Player.wait_for_change(edit self) {
-  doing = advice.next_move(@state.game.line, @state.timetable)
-  while advice.next_move(@state.game.line, @state.timetable) == doing { @state.obey(:step) }
+  doing = advice.next_move(@state)
+  while advice.next_move(@state) == doing { @state.obey(:step) }
 }
 
 test "a refusal stays on the screen only while its key would be refused again" {
