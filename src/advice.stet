@@ -5,7 +5,7 @@ import ./line { Aim, Line }
 import ./meeting { can_reach, catch_km_per_day }
 import ./panel { countdown, marked_passes }
 import ./sling { tip }
-import ./timetable { Timetable, Window }
+import ./timetable { Timetable, Window, speed_surplus }
 
 // Returns none under a trail or a report, where there's no move to make.
 pub fn next_move(state: App) -> Text? {
@@ -14,7 +14,7 @@ pub fn next_move(state: App) -> Text? {
   is_hurrying = state.pace is :hurrying(_)
 
   // A swap is free, so it comes before any talk of waiting or giving up.
-  if state.window_by_swapping() is some(window) {
+  if state.outlook.window_by_swapping() is some(window) {
     swap = "Press S to swap the card's arm, for a window {countdown(window, mail.now)}."
     return if is_hurrying { "Hurrying. {swap}" } else { swap }
   }
@@ -24,18 +24,18 @@ pub fn next_move(state: App) -> Text? {
     :flying(flight) => "The {flight.cargo.name} is away..."
     :towing(_) => "A tug is towing the card back. That takes days, and the spin is gone."
     :reeling(_) => "Reeling the parcel in..."
-    else => while_aiming(state.game, state.timetable)
+    else => while_aiming(state.game, state.outlook.timetable)
   }
 }
 
-fn while_aiming(game: Game, windows: Timetable) -> Text {
+fn while_aiming(game: Game, timetable: Timetable) -> Text {
   mail = game.line
   aim = mail.aim() else panic("a pouch is being aimed")
-  if windows.windows.is_empty() { return without_window(aim, mail, game.card.is_last()) }
+  if timetable.windows.is_empty() { return without_window(aim, mail, game.card.is_last()) }
   notch = aim.seat.notch
-  if windows.is_open(notch, mail.now) { return "Now! Press Space." }
+  if timetable.is_open(notch, mail.now) { return "Now! Press Space." }
 
-  best = best_windows(windows)
+  best = best_windows(timetable)
   if best.any(window => window.notch == notch) {
     return "Lined up. Press Space when the green reaches the bar."
   }
@@ -51,8 +51,8 @@ fn while_aiming(game: Game, windows: Timetable) -> Text {
 }
 
 // Returns the ▲ windows of the first row of marks that has any, or else the first row's △ ones.
-fn best_windows(windows: Timetable) -> List<Window> {
-  passes = windows.passes()
+fn best_windows(timetable: Timetable) -> List<Window> {
+  passes = timetable.passes()
   for pass in passes.first_items(marked_passes) {
     wide = pass.filter(window => not window.is_narrow())
     if not wide.is_empty() { return wide }
@@ -71,7 +71,7 @@ fn without_window(aim: Aim, mail: Line, is_last_card: Bool) -> Text {
   }
 
   is_too_slow =
-    timetable.speed_surplus(aim, tip) < -catch_km_per_day or not can_reach(aim.thrower, aim.catcher)
+    speed_surplus(aim, tip) < -catch_km_per_day or not can_reach(aim.thrower, aim.catcher)
   trouble = if is_too_slow {
     "{aim.thrower.planet.title} is too slow for {aim.catcher.planet.title}'s tip."
   } else {

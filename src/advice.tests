@@ -90,7 +90,7 @@ test "a tired sling suggests its parcel, and the catch is reported" {
   expect marks_on(player.screen()).is_empty()
   expect player.advice_at(1) == "Earth is too slow for Mars's tip. Tab: wind it up with a parcel."
   _ = player.press("\t")
-  while not player.state.timetable.is_open(14, player.mail().now) { player.step() }
+  while not player.state.outlook.timetable.is_open(14, player.mail().now) { player.step() }
   expect advice_on(player.screen()) == "Now! Press Space."
   player.throw_now()
   expect news_on(player.screen()).starts_with("Earth caught the parcel")
@@ -216,7 +216,7 @@ test "wherever play leads, the advice rests only at the best marks, and leads th
     for _ in 0..30 {
       player.wander(edit rng)
       var twin = player.twin()
-      if rng.below(4) == 0 and twin.state.timetable.windows.first() is some(window) {
+      if rng.below(4) == 0 and twin.state.outlook.timetable.windows.first() is some(window) {
         twin.wait_until(window.first)
       }
 

@@ -5,8 +5,9 @@ import ./commands { Command, Dialog }
 import ./game { Delivery, Game, Report }
 import ./line { last_stop }
 import ./news { News, describe }
+import ./outlook { Outlook }
 import ./space { ticks_per_day }
-import ./timetable { Timetable, Window, horizon }
+import ./timetable { horizon }
 
 pub const frame_time = 30ms
 
@@ -17,10 +18,7 @@ pub type Printout = trail(Delivery) | report(Report)
 
 pub type App {
   pub readonly game: Game,
-  pub readonly timetable: Timetable,
-  // It's kept through a swap, since a new one wouldn't know how long a window had been open. It's
-  // up to date only while `timetable` has no windows.
-  other_arm_timetable: Timetable = Timetable.new(),
+  pub readonly outlook: Outlook,
   pub readonly pace: Pace = :paused,
   pub readonly dialog: Dialog? = none,
   pub readonly focus: Int,  // the x that the camera looks at
@@ -34,15 +32,15 @@ pub type App {
 }
   claim 0 <= @tick_hundredths < 100
 
+  // The windows on the screen are never out of date.
+  claim @outlook.is_true_of(@game.line)
+
   claim every method { @has_played_fair_since(old self) }
 
   // A save falls due whenever a card or a round ends or begins, and stays due until it's tried.
   claim every method except [note_save] {
     if old @is_save_due or @stage() != (old self).stage() { @is_save_due }
   }
-
-  // The windows on the screen are never out of date. Each caller of `tick` updates them afterward.
-  claim every method except [tick] { @has_true_timetable() }
 
 // Within a round, lost spin never returns for free, and no delivery is forgotten. Nor is anything
 // that's to be printed, even in a later round.
@@ -59,16 +57,9 @@ spec fn App.stage(self) -> (Int, Int, Bool, Bool) {
   (@rounds_replaced, @game.card.number, @game.line.activity is :delivered, @game.is_over)
 }
 
-spec fn App.has_true_timetable(self) -> Bool {
-  @timetable.is_true_of(@game.line.aim(), @game.line.now)
-    and if @timetable.windows.is_empty() {
-      @other_arm_timetable.is_true_of(@game.line.after_swap().aim(), @game.line.now)
-    }
-}
-
 // Starts a first round, with the help open.
 pub fn App.new(seed: Int?) -> App {
-  claim result.has_true_timetable() and result.is_save_due
+  claim result.is_save_due
 
   App {
     ..App.resume(new_round(seed, Best.new()), seed),
@@ -79,21 +70,17 @@ pub fn App.new(seed: Int?) -> App {
 }
 
 pub fn App.resume(take game: Game, seed: Int?) -> App {
-  claim result.has_true_timetable()
   claim result.game == old game and result.pace is :paused and result.dialog is none
   claim result.printouts.is_empty()
 
-  focus = middle_of_leg(game)
-  var app = App { game, timetable: Timetable.new(), focus, seed }
-  app.update_timetable()
-  app
+  (outlook, focus) = (Outlook.new(game.line), middle_of_leg(game))
+  App { game, outlook, focus, seed }
 }
 
 pub fn App.note_save(edit self, take failure: Text?) {
   claim @game == old @game
 
   (@is_save_due, @save_failure) = (false, failure)
-  @update_timetable()
 }
 
 fn new_round(seed: Int?, best: Best) -> Game { Game.new(seed else Random.below(1 << 32), best) }
@@ -162,7 +149,7 @@ pub fn App.obey(edit self, command: Command) {
     :slide(way) => @game.slide(way)
     :swap_arm => {
       @game.swap_arm()
-      swap(edit @timetable, edit @other_arm_timetable)
+      return @outlook.follow_swap(@game.line)
     }
     :switch_pouch => @game.switch_pouch()
     :release => {
@@ -178,7 +165,7 @@ pub fn App.obey(edit self, command: Command) {
     :pause => @pace = if @pace is :paused { :running } else { :paused }
     :step => {
       @pace = :paused
-      @tick()
+      return @pass_time(1)
     }
     :next_card | :end_round => {
       if command is :end_round { @game.end_round() } else { @game.post_next_card() }
@@ -189,7 +176,7 @@ pub fn App.obey(edit self, command: Command) {
     :close_dialog => @dialog = none
   }
 
-  @update_timetable()
+  @outlook.update(@game.line)
 }
 
 pub fn App.headline(self) -> Run? { @news?.headline(@game.line) }
@@ -208,7 +195,7 @@ pub fn App.next_frame(edit self) {
 
   // A frame that's faster than the usual three ticks leaves every listed window still to come.
   claim if (old @game.line).is_aiming() and @game.line.now > old @game.line.now + 3 {
-    every window in old @timetable.windows { @game.line.now < window.first }
+    every window in old @outlook.timetable.windows { @game.line.now < window.first }
   }
 
   if @pace is :hurrying(until) and (@game.line.now >= until or @is_window_near()) {
@@ -217,44 +204,33 @@ pub fn App.next_frame(edit self) {
 
   hundredths = @tick_hundredths + @hundredths_per_frame()
   @tick_hundredths = hundredths % 100
+  @pass_time(hundredths / 100)
+  @focus += (middle_of_leg(@game) - @focus) / 6
+}
+
+fn App.pass_time(edit self, ticks: Size) {
+  claim @game.line.now <= old @game.line.now + ticks
+
   was_waiting = not @game.line.is_aiming()
-  for _ in 0..hundredths / 100 {
-    @tick()
+  for _ in 0..ticks {
+    if @game.tick() is some(event) {
+      @news = :outcome(describe(event, @game.line))
+      if @game.delivery() is some(delivery) {
+        @printouts.push(:trail(delivery))
+        @is_save_due = true
+      }
+    }
 
     // The pace of a flight or a tow ends with it, since a window may open at once.
     if was_waiting and @game.line.is_aiming() { break }
   }
 
-  @update_timetable()
-  @focus += (middle_of_leg(@game) - @focus) / 6
-}
-
-fn App.tick(edit self) {
-  claim @game.line.now <= old @game.line.now + 1
-
-  event = @game.tick() else return
-  @news = :outcome(describe(event, @game.line))
-  if @game.delivery() is some(delivery) {
-    @printouts.push(:trail(delivery))
-    @is_save_due = true
-  }
-}
-
-fn App.update_timetable(edit self) {
-  @timetable.update(@game.line.aim(), @game.line.now)
-  if @timetable.windows.is_empty() {
-    @other_arm_timetable.update(@game.line.after_swap().aim(), @game.line.now)
-  }
-}
-
-// Returns the first window that a swap would show, if there are none without one.
-pub fn App.window_by_swapping(self) -> Window? {
-  if @timetable.windows.is_empty() { @other_arm_timetable.windows.first() } else { none }
+  @outlook.update(@game.line)
 }
 
 // A hurry ends early enough for the player to slide the pouch to the window.
 fn App.is_window_near(self) -> Bool {
-  @timetable.windows.any(window => window.first <= @game.line.now + 2 * ticks_per_day)
+  @outlook.timetable.windows.any(window => window.first <= @game.line.now + 2 * ticks_per_day)
 }
 
 // Paces are in hundredths of a tick for each frame. The usual one is a day each second.
@@ -285,7 +261,7 @@ pub proof fn hurrying_is_never_slower(app: App, until: Size) {
 // notch.
 fn App.pace_before_window(self) -> Int {
   aim = @game.line.aim() else panic("a pouch is being aimed")
-  window = @timetable.next_at(aim.seat.notch) else return usual_pace
+  window = @outlook.timetable.next_at(aim.seat.notch) else return usual_pace
   min(usual_pace, slowest_pace + 8 * max(window.first - @game.line.now, 0))
 }
 

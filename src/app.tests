@@ -1,5 +1,6 @@
 import ./controls { Controls }
 import ./line { Line }
+import ./timetable { Window }
 
 fn started(seed: Int) -> App {
   var app = App.new(seed)
@@ -13,7 +14,8 @@ fn App.run_frames(edit self, count: Size) {
 
 // Slides the card to the first window that isn't narrow, and returns that window.
 fn App.slide_to_wide_window(edit self) -> Window {
-  window = @timetable.windows.first_where(found => not found.is_narrow()) else panic("no window")
+  window =
+    @outlook.timetable.windows.first_where(found => not found.is_narrow()) else panic("no window")
   @slide_to(window.notch)
   window
 }
@@ -43,7 +45,7 @@ test "time stands still in a pause, and a step is one tick" {
 
 test "a hurry stops before the next window" {
   var app = started(each(0..4))
-  window = app.timetable.windows[0]
+  window = app.outlook.timetable.windows[0]
   app.obey(:hurry)
   while app.pace is :hurrying(_) { app.next_frame() }
   expect window.first - 200 <= app.game.line.now < window.first
@@ -110,7 +112,7 @@ test "a hurry ends after 14 days if no window comes" {
   while app.pace is :hurrying(_) { app.next_frame() }
 
   // That's 94 frames of 15 ticks, and then one of the usual three.
-  expect app.timetable.windows.is_empty() and app.game.line.now == start + 1413
+  expect app.outlook.timetable.windows.is_empty() and app.game.line.now == start + 1413
 }
 
 // Returns the number of frames for which the pouch flies.

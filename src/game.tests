@@ -5,9 +5,9 @@ import ./timetable { Timetable }
 
 // Throws the pouch in its next window, and returns false if none comes within the horizon.
 fn Game.hop(edit self) -> Bool {
-  var windows = Timetable.new()
-  windows.update(@line.aim(), @line.now)
-  window = windows.windows.first() else return false
+  var timetable = Timetable.new()
+  timetable.update(@line.aim(), @line.now)
+  window = timetable.windows.first() else return false
   @throw_all([(window.notch, window.first)])
   while @line.activity is :reeling(_) { @step() }
   true

@@ -50,7 +50,7 @@ test "it says so if there's no terminal" {
 fn keys_to_deliver(edit rehearsal: App) -> Text {
   var keys = ""
   while rehearsal.game.delivery() is none {
-    (mail, window) = (rehearsal.game.line, rehearsal.timetable.windows.first())
+    (mail, window) = (rehearsal.game.line, rehearsal.outlook.timetable.windows.first())
     (command, key): (Command, Str) = match window {
       some(next) if next.notch > mail.card_seat.notch => (:slide(:toward_tip), "d")
       some(next) if next.notch < mail.card_seat.notch => (:slide(:toward_hub), "a")

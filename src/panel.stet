@@ -70,14 +70,14 @@ pub fn draw_score(edit picture: Frame, game: Game) {
   picture.put((picture.columns + width) / 2 - score.size, 0, score, Style { bold: true })
 }
 
-pub fn draw_aiming(edit frame: Frame, mail: Line, windows: Timetable) {
+pub fn draw_aiming(edit frame: Frame, mail: Line, timetable: Timetable) {
   if mail.aim() is some(aim) {
     draw_arm(edit frame, aim)
-    for at, pass in windows.passes().first_items(marked_passes) {
+    for at, pass in timetable.passes().first_items(marked_passes) {
       draw_pass(edit frame, 1 + at, pass, mail.now)
     }
 
-    draw_timing(edit frame, windows, aim.seat.notch, mail.now)
+    draw_timing(edit frame, timetable, aim.seat.notch, mail.now)
     draw_gauges(edit frame, aim.forecast(aim.seat.notch, 0)?.gap)
   }
 
@@ -118,9 +118,9 @@ fn draw_pass(edit frame: Frame, row: Int, pass: [Window], now: Size) {
 }
 
 // The coming ticks, two to a column, which scroll toward the bar that stands for now.
-fn draw_timing(edit frame: Frame, windows: Timetable, notch: Notch, now: Size) {
+fn draw_timing(edit frame: Frame, timetable: Timetable, notch: Notch, now: Size) {
   frame.put(1, 3, "Let go", palette.muted)
-  if windows.is_open(notch, now) {
+  if timetable.is_open(notch, now) {
     frame.put(aid_column - 4, 3, "NOW █", palette.good)
   } else {
     frame.put(aid_column, 3, "┃", Style { bold: true })
@@ -128,7 +128,7 @@ fn draw_timing(edit frame: Frame, windows: Timetable, notch: Notch, now: Size) {
 
   for column in 0..width - aid_column - 2 {
     tick = now + 1 + 2 * column
-    block = timing_block(windows.is_open(notch, tick), windows.is_open(notch, tick + 1))
+    block = timing_block(timetable.is_open(notch, tick), timetable.is_open(notch, tick + 1))
     frame.append(block, if block == "·" { palette.faint } else { palette.good })
   }
 }

@@ -11,7 +11,7 @@ import ./sling { Cargo, Seat }
 fn aiming(cargo: Cargo) -> Player {
   var player = Player.new()
   if cargo is :parcel { _ = player.press("\t") }
-  while player.state.timetable.passes().size < 2 { player.step() }
+  while player.state.outlook.timetable.passes().size < 2 { player.step() }
   player
 }
 
@@ -116,7 +116,7 @@ fn marks_of(pass: [Window]) -> List<Char> {
 }
 
 test "a notch keeps its ▲ when a narrow window follows on the same swing" {
-  var aim = Line.new(55).aim() else panic("a card is being aimed"), windows = Timetable.new()
+  var aim = Line.new(55).aim() else panic("a card is being aimed"), timetable = Timetable.new()
   for _ in 0..3 {
     _ = aim.thrower.throw(:card, Seat { arm: :first, notch: tip })
   }
@@ -125,8 +125,8 @@ test "a notch keeps its ▲ when a narrow window follows on the same swing" {
     _ = aim.catcher.throw(:card, Seat { arm: :first, notch: tip })
   }
 
-  windows.update(aim, 0)
-  pass = windows.passes()[0]
+  timetable.update(aim, 0)
+  pass = timetable.passes()[0]
   expect pass.filter(window => window.notch == 6).map(window => (window.first, window.last))
     == [(470, 482), (486, 488)]
   expect marks_of(pass)[6 - 1] == '▲'
@@ -190,7 +190,7 @@ test "the mark that the advice names is on the screen, in the direction of its a
 
 test "each half of a block on the timing strip is a tick whose throw is caught" {
   var player = aiming(each(Cargo.all))
-  window = player.state.timetable.windows[0]
+  window = player.state.outlook.timetable.windows[0]
   player.slide_to(window.notch)
   for tick in max(window.first - 130, 0)..=window.last + 1 {
     if tick < window.first - 4 and tick % 15 != 0 { continue }

@@ -64,8 +64,8 @@ pub fn Player.watch(edit self, frames: Size) -> Text {
 
 // Pauses, and steps to the middle of the next window. Returns the screen at that instant.
 pub fn Player.wait_for_mid_window(edit self) -> Text {
-  while @state.timetable.windows.is_empty() { @step() }
-  window = @state.timetable.windows[0]
+  while @state.outlook.timetable.windows.is_empty() { @step() }
+  window = @state.outlook.timetable.windows[0]
   _ = @press("a".repeat(20) + "d".repeat(window.notch - 1))
   @wait_until((window.first + window.last) / 2)
   @screen()
@@ -91,7 +91,7 @@ pub fn Player.expect_catch(edit self, throw: Throw, tick: Size, news: Str) {
 pub fn Player.wander(edit self, edit rng: random.Rng) {
   match rng.below(10) {
     0 => @waste_throw()
-    1 => if @state.timetable.windows.first() is some(window) {
+    1 => if @state.outlook.timetable.windows.first() is some(window) {
       @throw_all([(window.notch, window.first)])
     }
     2 | 3 => _ = @press("\t")

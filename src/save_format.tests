@@ -75,7 +75,7 @@ fn next_command(app: App, edit rng: random.Rng) -> Command {
   }
 
   aim = app.game.line.aim() else return :step
-  match app.timetable.windows.first() {
+  match app.outlook.timetable.windows.first() {
     some(next) if next.notch > aim.seat.notch => :slide(:toward_tip)
     some(next) if next.notch < aim.seat.notch => :slide(:toward_hub)
     some(next) if next.first <= app.game.line.now => :release

@@ -109,7 +109,7 @@ test "S is refused while a parcel is on its way to any kind of miss" {
 test "two swaps leave the game and the whole screen as they were, even late in a window" {
   var player = Player.paused()
   _ = player.press(each("dd", "sdddd", "\tddddd"))
-  window = player.state.timetable.windows.first_where(found => not found.is_narrow())
+  window = player.state.outlook.timetable.windows.first_where(found => not found.is_narrow())
     else panic("there's no wide window")
   for tick in window.first - 1..=window.last + 1 {
     player.wait_until(tick)
@@ -126,7 +126,7 @@ test "the windows after a swap are the true ones, whatever has happened since th
   _ = player.press("s")
   var fresh = Timetable.new()
   fresh.update(player.state.game.line.aim(), player.state.game.line.now)
-  expect player.state.timetable.windows == fresh.windows
+  expect player.state.outlook.timetable.windows == fresh.windows
 }
 
 test "S is refused until a badly thrown parcel is lost" {

@@ -115,12 +115,18 @@ pub fn Timetable.is_open(self, notch: Notch, tick: Size) -> Bool {
 }
 
 // A throw in an open window is forecast to be caught, however long ago that window was listed.
-pub proof fn open_means_caught(windows: Timetable, aim: Aim, now: Size, notch: Notch, tick: Size) {
-  require windows.is_true_of(aim, now), tick >= now, windows.is_open(notch, tick)
+pub proof fn open_means_caught(
+  timetable: Timetable,
+  aim: Aim,
+  now: Size,
+  notch: Notch,
+  tick: Size,
+) {
+  require timetable.is_true_of(aim, now), tick >= now, timetable.is_open(notch, tick)
 
   claim aim.forecast(notch, tick - now) is some(best) and best.gap.allows_catch()
 
-  if windows.basis is some(basis) {
+  if timetable.basis is some(basis) {
     prove basis.is_caught(notch, tick)
     sling.turns_add_up(basis.aim.thrower, now - basis.since, tick - now, tick - basis.since)
     sling.turns_add_up(basis.aim.catcher, now - basis.since, tick - now, tick - basis.since)

@@ -13,15 +13,15 @@ fn is_caught(take mail: Line, notch: Notch) -> Bool {
 
 test "a throw is caught exactly when the timetable says so" {
   set_time_limit(120s)
-  var mail = Line.new(2), table_now = Timetable.new(), catches = 0
+  var mail = Line.new(2), timetable = Timetable.new(), catches = 0
   if each(Cargo.all) is :parcel { mail.switch_pouch() }
   for _ in 0..20 * ticks_per_day {
-    table_now.follow(mail)
+    timetable.follow(mail)
     for notch in 1..=tip {
-      is_open = table_now.is_open(notch, mail.now)
+      is_open = timetable.is_open(notch, mail.now)
 
       // Playing out every throw is slow, so it's done around the windows and on a sample.
-      is_near = table_now.is_open(notch, mail.now + 2) or mail.now % 97 == 0
+      is_near = timetable.is_open(notch, mail.now + 2) or mail.now % 97 == 0
       if is_open or is_near { expect is_open == is_caught(mail, notch) }
       expect is_open == mail.would_be_caught(notch)
       if is_open { catches += 1 }
@@ -36,16 +36,16 @@ test "a throw is caught exactly when the timetable says so" {
 test "no window is left out, however worn the two slings are" {
   set_time_limit(120s)
   fresh = Line.new(2).aim() else panic("a card is being aimed")
-  var aim = copy fresh, windows = Timetable.new()
+  var aim = copy fresh, timetable = Timetable.new()
   (thrower_wear, catcher_wear) = each((1, 0), (0, 2), (2, 3), (4, 6))
   for _ in 0..thrower_wear { _ = aim.thrower.throw(:card, aim.seat) }
   for _ in 0..catcher_wear { _ = aim.catcher.throw(:card, aim.seat) }
-  windows.update(aim, 0)
-  expect not windows.windows.is_empty()
+  timetable.update(aim, 0)
+  expect not timetable.windows.is_empty()
   for tick in 0..14 * ticks_per_day {
     for notch in 1..=tip {
       is_due = aim.forecast(notch, tick) is some(best) and best.gap.allows_catch()
-      expect windows.is_open(notch, tick) == is_due
+      expect timetable.is_open(notch, tick) == is_due
     }
   }
 }

@@ -48,7 +48,7 @@ fn show_game(edit state: App, is_frozen: Bool) {
 
   centered(() => {
     ui.canvas(height: :fixed(panel.aiming_rows), (edit frame) => {
-      panel.draw_aiming(edit frame, state.game.line, state.timetable)
+      panel.draw_aiming(edit frame, state.game.line, state.outlook.timetable)
     })
 
     ui.column(padding: (1, 0), () => {
