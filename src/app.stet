@@ -1,17 +1,13 @@
-// A sitting at the game: what the player asks for, and how fast time runs.
+// A sitting at the game. It obeys the player's commands and runs the frames, and keeps what the
+// screen, the save and the printouts need beside the game itself.
 import extra/tui { Run }
 import ./best { Best }
+import ./camera
 import ./commands { Command, Dialog }
 import ./game { Delivery, Game, Report }
-import ./line { last_stop }
 import ./news { News, describe }
 import ./outlook { Outlook }
-import ./space { ticks_per_day }
-import ./timetable { horizon }
-
-pub const frame_time = 30ms
-
-pub type Pace = running | paused | hurrying(until: Size)
+import ./pace { Pace }
 
 // What's printed when the player quits.
 pub type Printout = trail(Delivery) | report(Report)
@@ -73,7 +69,7 @@ pub fn App.resume(take game: Game, seed: Int?) -> App {
   claim result.game == old game and result.pace is :paused and result.dialog is none
   claim result.printouts.is_empty()
 
-  (outlook, focus) = (Outlook.new(game.line), middle_of_leg(game))
+  (outlook, focus) = (Outlook.new(game.line), camera.middle_of_leg(game.line))
   App { game, outlook, focus, seed }
 }
 
@@ -140,9 +136,9 @@ pub fn App.obey(edit self, command: Command) {
 
   match command {
     :next_round => if @game.report() is some(report) {
+      @begin_stage()
       @game = new_round(@seed, report.best)
       @rounds_replaced += 1
-      (@pace, @news, @dialog, @is_save_due) = (:running, none, none, true)
     }
     _ if @game.is_over => {}
     _ if command.refusal(@game.line) is not none => @news = :refused(command)
@@ -157,26 +153,28 @@ pub fn App.obey(edit self, command: Command) {
       @game.release()
       @pace = :running
     }
-    :hurry => @pace = if @pace is :hurrying(_) {
-      :running
-    } else {
-      :hurrying(@game.line.now + horizon)
-    }
-    :pause => @pace = if @pace is :paused { :running } else { :paused }
+    :hurry => @pace.toggle_hurry(@game.line.now)
+    :pause => @pace.toggle_pause()
     :step => {
       @pace = :paused
       return @pass_time(1)
     }
     :next_card | :end_round => {
+      @begin_stage()
       if command is :end_round { @game.end_round() } else { @game.post_next_card() }
       if @game.report() is some(report) { @printouts.push(:report(report)) }
-      (@pace, @news, @dialog, @is_save_due) = (:running, none, none, true)
     }
     :open(dialog) => @dialog = dialog
     :close_dialog => @dialog = none
   }
 
+  // A swap and a step have returned by now, since they update it themselves.
   @outlook.update(@game.line)
+}
+
+// A new card, a report and a new round each start with a clear screen and a save.
+fn App.begin_stage(edit self) {
+  (@pace, @news, @dialog, @is_save_due) = (:running, none, none, true)
 }
 
 pub fn App.headline(self) -> Run? { @news?.headline(@game.line) }
@@ -198,14 +196,11 @@ pub fn App.next_frame(edit self) {
     every window in old @outlook.timetable.windows { @game.line.now < window.first }
   }
 
-  if @pace is :hurrying(until) and (@game.line.now >= until or @is_window_near()) {
-    @pace = :running
-  }
-
+  if @pace.is_done_hurrying(@outlook.timetable, @game.line.now) { @pace = :running }
   hundredths = @tick_hundredths + @hundredths_per_frame()
   @tick_hundredths = hundredths % 100
   @pass_time(hundredths / 100)
-  @focus += (middle_of_leg(@game) - @focus) / 6
+  @focus = camera.pan(@focus, @game.line)
 }
 
 fn App.pass_time(edit self, ticks: Size) {
@@ -228,44 +223,12 @@ fn App.pass_time(edit self, ticks: Size) {
   @outlook.update(@game.line)
 }
 
-// A hurry ends early enough for the player to slide the pouch to the window.
-fn App.is_window_near(self) -> Bool {
-  @outlook.timetable.windows.any(window => window.first <= @game.line.now + 2 * ticks_per_day)
-}
-
-// Paces are in hundredths of a tick for each frame. The usual one is a day each second.
-const usual_pace = 300
-const slowest_pace = 45
-
 fn App.hundredths_per_frame(self) -> Int {
-  if @pace is :paused or @dialog is not none { return 0 }
-
-  unhurried = match @game.line.activity {
-    :aiming_card | :aiming_parcel(_) => @pace_before_window()
-    // Even the slowest flight is over in about three seconds.
-    :flying(flight) => max(usual_pace, flight.lost_age())
-    :towing(_) => 2 * usual_pace
-    :reeling(_) | :delivered => usual_pace
-  }
-
-  if @pace is :hurrying(_) { max(unhurried, 5 * usual_pace) } else { unhurried }
+  if @dialog is none { @pace.hundredths_per_frame(@game.line, @outlook.timetable) } else { 0 }
 }
 
 // Whatever is going on, F never slows time down.
 pub proof fn hurrying_is_never_slower(app: App, until: Size) {
   claim App { ..app, pace: :hurrying(until) }.hundredths_per_frame()
     >= App { ..app, pace: :running }.hundredths_per_frame()
-}
-
-// A window lasts about a fifteenth of a day, so time slows down as one comes up at the pouch's
-// notch.
-fn App.pace_before_window(self) -> Int {
-  aim = @game.line.aim() else panic("a pouch is being aimed")
-  window = @outlook.timetable.next_at(aim.seat.notch) else return usual_pace
-  min(usual_pace, slowest_pace + 8 * max(window.first - @game.line.now, 0))
-}
-
-fn middle_of_leg(game: Game) -> Int {
-  inner = min(game.line.stop, last_stop - 1)
-  (game.line.slings[inner].planet.hub().x + game.line.slings[inner + 1].planet.hub().x) / 2
 }

@@ -1,6 +1,6 @@
 import ./controls { Controls }
 import ./line { Line }
-import ./timetable { Window }
+import ./timetable { Window, matching_notches }
 
 fn started(seed: Int) -> App {
   var app = App.new(seed)
@@ -70,7 +70,7 @@ test "F just before a window doesn't skip it" {
 
 fn has_open_window(mail: Line) -> Bool {
   aim = mail.aim() else return false
-  timetable.matching_notches(aim).any(notch => mail.would_be_caught(notch))
+  matching_notches(aim).any(notch => mail.would_be_caught(notch))
 }
 
 // Runs a frame. If it's faster than the usual three ticks, none of them may be in a window.

@@ -3,10 +3,11 @@
 import random
 import extra/term_ui as ui
 import extra/tui { Frame }
-import ./app { App, frame_time }
+import ./app { App }
 import ./controls { Controls, Throw, watch_flight }
 import ./game { Game }
 import ./line { Event, Line, Way }
+import ./pace { frame_time }
 import ./view
 
 pub data Player { state: App, session: ui.Session }

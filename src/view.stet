@@ -1,11 +1,12 @@
 // What the screen shows, and what each key does.
 import extra/term_ui as ui
 import ./advice
-import ./app { App, frame_time }
+import ./app { App }
 import ./game {
   Delivery, Report, cards_per_round, late_points_per_star, points_per_star, points_per_streak,
 }
 import ./meeting { catch_km, catch_km_per_day }
+import ./pace { frame_time }
 import ./palette
 import ./panel
 import ./report
