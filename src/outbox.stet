@@ -2,16 +2,10 @@
 // frozen ssh connection does. So a task of its own does the writing, and the game is never stuck in
 // a write when it has to save.
 import screen_io { ScreenIo }
-import sockets
 import tasks
 
 // A terminal that has kept the same output waiting for this long is frozen.
 const time_to_freeze = 1s
-
-// How long the program has to finish after a signal such as SIGTERM, and how much of that it spends
-// waiting for the terminal.
-pub const time_to_stop = 5s
-const time_to_thaw = 3s
 
 const changed = tasks.Notify.new()
 
@@ -73,36 +67,15 @@ pub Queued is ScreenIo {
   }
 }
 
-// Runs `draw`, and sends all that it queues to the real screen. If the terminal stays frozen after
-// a signal, the program ends here once `draw` has returned, since it couldn't leave the screen.
-pub fn while_sending<R: Plain>(draw: fn() -> R) -> R {
-  (outcome, _) = tasks.all(() => finish(draw), () => as_cleanup(send))
-  outcome
-}
-
-fn finish<R: Plain>(draw: fn() -> R) -> R {
-  (outcome, received) = sockets.until_signal([:term, :int, :hup, :quit], time_to_stop, () => {
-    drawn = draw()
-    _ = wait_until_sent()
-    drawn
-  })
-
-  if received is some(signal) and not as_cleanup(() => wait_until_sent(time_to_thaw)) {
-    Signals.exit_with_signal(signal)
-    tasks.quit(signal.exit_code())
-  }
-
-  Outbox.close()
-  outcome
-}
-
-fn send() {
+// Writes what's queued to the real screen, until the outbox is closed and empty.
+pub fn send() {
   while changed.wait_until(() => Outbox.next() is not :not_yet) and Outbox.next() is :ok(text) {
     if ScreenIo.draw(text) is not :done { return }
     Outbox.note_sent()
   }
 }
 
-fn wait_until_sent(timeout: Duration = forever) -> Bool {
+// Returns false if the time runs out first, or a signal cancels the wait.
+pub fn wait_until_sent(timeout: Duration = forever) -> Bool {
   changed.wait_until(timeout, () => Outbox.waiting_since() is none)
 }

@@ -142,6 +142,24 @@ test "a returned card and an ended round outlast a kill" {
   })
 }
 
+test "Ctrl-Z saves the game, even in a dialog or on a terminal that's too small" {
+  (keys, columns, expected) = each(("", 80, "Paused."), ("?", 80, "Enter plays"), ("", 79, "waits"))
+  on_machine(scene: () => {
+    run = launch("Enter plays")
+    _ = press(run, "\rps..." + keys, if keys == "?" { expected } else { "Paused." })
+    run.resize(columns, 24)
+    _ = press(run, "", expected)
+    expect saved() == Game.new(1)
+    run.type_text("\x1a")
+    wait(1s)
+    expect saved().line.now == 3 and saved().line.card_seat.arm is :second
+
+    set_disk_fault(:full)
+    _ = press(run, "\x1a", "The game couldn't be saved")
+    kill(run)
+  })
+}
+
 test "practice neither reads nor changes the usual file, and the plain game uses it" {
   (setting, path) = each(
     ("XDG_STATE_HOME=/state", "/state/slingshot/game"),
