@@ -73,6 +73,8 @@ pub fn App.resume(take game: Game, seed: Int?) -> App {
   App { game, outlook, focus, seed }
 }
 
+pub fn App.ask_for_save(edit self) { @is_save_due = true }
+
 pub fn App.note_save(edit self, take failure: Text?) {
   claim @game == old @game
 

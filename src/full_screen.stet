@@ -58,18 +58,10 @@ fn play_then_drain(edit app: App, file: SaveFile?) -> ui.Ending {
 fn play_then_save(edit app: App, file: SaveFile?) -> ui.Ending {
   ending = with ScreenIo = outbox.Queued {} {
     ui.run(edit app, (edit draft, edit provider) => {
-      with ui.View = edit provider {
-        // Suspending writes to the terminal directly, so a frozen one could keep a signal from
-        // saving.
-        ui.intercept_keys(event => {
-          if event is :key(:char('z'), :ctrl) { save(edit draft, file) }
-          false
-        })
+      with ui.View = edit provider { view.show(edit draft, outbox.is_frozen()) }
 
-        view.show(edit draft, outbox.is_frozen())
-      }
-
-      // The screen isn't painted until this returns, so it never shows a throw before its save.
+      // The screen isn't painted or suspended until this returns, so it never shows a throw before
+      // its save.
       if draft.is_save_due { save(edit draft, file) }
     })
   }

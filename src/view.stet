@@ -23,6 +23,7 @@ pub fn show(edit state: App, is_frozen: Bool) {
   // No time passes by itself behind a frozen terminal.
   claim if is_frozen { App.next_frame never called }
 
+  handle_suspend_key(edit state)
   ui.with_size(children: (columns, rows) => {
     if columns >= panel.width and rows >= fewest_rows { return show_game(edit state, is_frozen) }
 
@@ -124,6 +125,17 @@ fn handle_keys(edit state: App) {
   if is_letter_pressed('e') { state.obey(:open(:confirm_end)) }
   if ui.is_pressed(:char('?')) { state.obey(:open(:help)) }
   if is_letter_pressed('q') { ui.quit() }
+}
+
+// Ctrl-Z saves from any screen, and then goes on to suspend the program. That writes to the
+// terminal directly, so a frozen one could keep a later signal from saving.
+fn handle_suspend_key(edit state: App) {
+  claim state.has_played_fair_since(old state)
+
+  ui.intercept_keys(event => {
+    if event is :key(:char('z'), :ctrl) { state.ask_for_save() }
+    false
+  })
 }
 
 // Draws a dialog, in which Q still quits. It may cover the whole screen, so it repeats the news of
