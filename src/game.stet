@@ -90,11 +90,11 @@ pub type Game {
   // This round isn't among them even when it's over, so there's no step that could add it twice.
   pub readonly earlier_best: Best,
 }
-  // A new game is on course, and stays so. Only one that's restored can start otherwise.
-  claim @line.keeps_its_forecast()
-  claim every method {
-    if (old @line).is_on_course() { @line.is_on_course() }
-  }
+  // In every game, even one from an older save, a flight ends as forecast.
+  claim @line.is_on_course_or_old_save_miss()
+
+  // A game that's on course, as a new one is, stays so.
+  claim every method { @line.has_kept_its_course_since(old @line) }
 
   // A round has eight cards, and each is delivered at most once.
   claim 1 <= @card.number <= 8

@@ -39,7 +39,7 @@ pub type Line {
   pub readonly now: Size = 0,  // in ticks
   // The sling that holds the card or last threw it, and its seat there.
   pub readonly stop: Stop = 0,
-  pub readonly card_seat: Seat = posting_seat,
+  pub readonly card_seat: Seat = loading_seat,
   pub readonly activity: Activity = :aiming_card,
   // For each sling, whether the next one out still has a parcel to throw to it.
   pub readonly has_parcel: [Bool; 6] = full_mailbags,
@@ -54,13 +54,7 @@ pub type Line {
   claim if @activity is :reeling(seat) { seat.arm != @card_seat.arm }
 
   // Nothing spoils a forecast. The two helpers are called while a tick is half done.
-  claim every method except [fly, try_catch] {
-    if (old self).is_on_course() { @is_on_course() }
-  }
-
-  claim every method except [fly, try_catch] {
-    if (old self).keeps_its_forecast() { @keeps_its_forecast() }
-  }
+  claim every method except [fly, try_catch] { @has_kept_its_course_since(old self) }
 
   // A card never changes arms while a parcel is flying or being reeled in.
   claim every method except [post_card] {
@@ -93,15 +87,23 @@ pub spec fn Line.is_on_course(self) -> Bool {
     and best.is_due(best.ticks - flight.age, flight.pouch, catcher)
 }
 
-// An older save may have the card on the arm that a parcel was forecast to miss. That flight isn't
-// on course, since the tip isn't free, but it still ends as forecast.
-pub spec fn Line.keeps_its_forecast(self) -> Bool {
+// This says less than `is_on_course`, and is needed only for older saves. One of those may have the
+// card on the arm that a parcel was forecast to miss. That flight isn't on course, since the tip
+// isn't free, but it still ends as forecast.
+pub spec fn Line.is_on_course_or_old_save_miss(self) -> Bool {
   @is_on_course()
     or (@activity is :flying(flight)
       and flight.cargo is :parcel
       and flight.meeting is some(best)
       and not best.gap.allows_catch()
       and best.is_due(best.ticks - flight.age, flight.pouch, @slings[@stop]))
+}
+
+// Neither half follows from the other. The first says that play never leads to an old save's miss,
+// and the second that a game which opens with one still goes as forecast.
+pub spec fn Line.has_kept_its_course_since(self, before: Line) -> Bool {
+  (if before.is_on_course() { @is_on_course() })
+    and (if before.is_on_course_or_old_save_miss() { @is_on_course_or_old_save_miss() })
 }
 
 // No sling has gained more spin than the parcels that it has caught since then can give. This holds
@@ -128,7 +130,9 @@ spec fn Line.spin_in_prospect(self, stop: Stop) -> Int {
 }
 
 const full_mailbags = [true, true, true, true, true, false]
-const posting_seat = Seat { arm: :first, notch: 14 }
+
+// Where a pouch is put on a sling: a new card on Earth's, or a parcel on the next one out.
+const loading_seat = Seat { arm: :first, notch: 14 }
 
 // The seed chooses which way the slings point at the start.
 pub fn Line.new(seed: Int) -> Line {
@@ -144,7 +148,7 @@ pub fn Line.post_card(edit self) {
   claim @slings == old @slings and @now == old @now
   claim @stop == 0 and @activity is :aiming_card and every stop in 0..5 { @has_parcel[stop] }
 
-  (@stop, @card_seat, @activity) = (0, posting_seat, :aiming_card)
+  (@stop, @card_seat, @activity) = (0, loading_seat, :aiming_card)
   @has_parcel = full_mailbags
 }
 
@@ -153,7 +157,7 @@ pub fn Line.switch_pouch(edit self) {
   if @activity is :aiming_parcel(_) {
     @activity = :aiming_card
   } else if @activity is :aiming_card and @has_parcel[@stop] {
-    @activity = :aiming_parcel(posting_seat)
+    @activity = :aiming_parcel(loading_seat)
   }
 }
 
@@ -184,6 +188,15 @@ pub fn Line.riders(self) -> List<Rider> {
   }
 }
 
+// A card goes outward from its sling, and a parcel comes inward to it.
+fn Line.thrower_of(self, cargo: Cargo) -> Stop {
+  if cargo is :card { @stop } else { @stop + 1 }
+}
+
+fn Line.catcher_of(self, cargo: Cargo) -> Stop {
+  if cargo is :card { @stop + 1 } else { @stop }
+}
+
 // The throw that the player is lining up.
 pub data Aim { cargo: Cargo, thrower: Sling, seat: Seat, catcher: Sling, free_arms: List<Arm> }
 
@@ -197,22 +210,14 @@ pub fn Line.is_parcel_flying(self) -> Bool {
 pub fn Line.is_parcel_out(self) -> Bool { @is_parcel_flying() or @activity is :reeling(_) }
 
 pub fn Line.aim(self) -> Aim? {
-  if @activity is :delivered { return none }
-  (inner, outer) = (@slings[@stop], @slings[@stop + 1])
-  match @activity {
-    :aiming_card => Aim {
-      cargo: :card,
-      thrower: inner,
-      seat: @card_seat,
-      catcher: outer,
-      free_arms: Arm.all,
-    }
-    :aiming_parcel(seat) => {
-      free_arms = Arm.all.filter(arm => arm != @card_seat.arm)
-      Aim { cargo: :parcel, thrower: outer, seat, catcher: inner, free_arms }
-    }
-    else => none
+  (cargo, seat, free_arms): (Cargo, Seat, List<Arm>) = match @activity {
+    :aiming_card => (:card, @card_seat, Arm.all)
+    :aiming_parcel(loaded) => (:parcel, loaded, Arm.all.filter(arm => arm != @card_seat.arm))
+    else => return none
   }
+
+  (thrower, catcher) = (@slings[@thrower_of(cargo)], @slings[@catcher_of(cargo)])
+  Aim { cargo, thrower, seat, catcher, free_arms }
 }
 
 // Returns how the throw would go from this notch, if it were let go after this many ticks.
@@ -289,7 +294,7 @@ pub fn Line.release(edit self) {
 
   aim = @aim() else return
   forecast = aim.forecast(aim.seat.notch, 0)
-  thrower = if aim.cargo is :card { @stop } else { @stop + 1 }
+  thrower = @thrower_of(aim.cargo)
   pouch = @slings[thrower].throw(aim.cargo, aim.seat)
   if aim.cargo is :parcel { @has_parcel[@stop] = false }
   @activity = :flying(Flight { cargo: aim.cargo, pouch, age: 0, meeting: forecast })
@@ -315,7 +320,7 @@ pub fn Line.tick(edit self) -> Event? {
   }
 
   // A pouch is caught exactly when that was forecast, at that instant and with that gap.
-  claim if (old self).keeps_its_forecast() and old @activity is :flying(was) {
+  claim if (old self).is_on_course_or_old_save_miss() and old @activity is :flying(was) {
     if was.meeting is some(best) and best.gap.allows_catch() {
       if was.age + 1 == best.ticks {
         result == :caught(was.cargo, best.gap)
@@ -413,7 +418,7 @@ fn Line.fly(edit self, flight: Flight) -> Event? {
 fn Line.try_catch(edit self, flight: Flight, arm: Arm) -> Gap? {
   require @activity is :flying(was) and was.cargo == flight.cargo
 
-  catcher = if flight.cargo is :card { @stop + 1 } else { @stop }
+  catcher = @catcher_of(flight.cargo)
   is_taken = catcher == @stop and arm == @card_seat.arm
   seat = Seat { arm, notch: tip }
   gap = Gap.between(flight.pouch, @slings[catcher].motion(seat))

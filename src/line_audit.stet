@@ -9,7 +9,7 @@ const last_tick = 1 << 48
 const farthest_tow = 100_000 * meters_per_km
 
 pub fn Line.is_possible(self, cards_posted: Size) -> Bool {
-  claim if result { @keeps_its_forecast() }
+  claim if result { @is_on_course_or_old_save_miss() }
 
   if @now > last_tick or not @are_parcels_possible(cards_posted) { return false }
   match @activity {
@@ -36,7 +36,7 @@ fn Line.are_parcels_possible(self, cards_posted: Size) -> Bool {
 // S once worked while a parcel was on its way to a miss, and a game that was saved then still
 // opens.
 fn Line.is_from_a_swap_in_flight(self) -> Bool {
-  claim if result { @keeps_its_forecast() }
+  claim if result { @is_on_course_or_old_save_miss() }
 
   :flying(flight) = @activity else return false
   if flight.cargo is :card or (flight.meeting?.gap.allows_catch() else false) { return false }
@@ -49,7 +49,7 @@ fn Line.is_from_a_throw(self, flight: Flight) -> Bool {
   claim if result { @is_on_course() }
 
   if flight.age > @now or @stop == last_stop { return false }
-  thrower = if flight.cargo is :card { @stop } else { @stop + 1 }
+  thrower = @thrower_of(flight.cargo)
   for notch in 1..=tip {
     if flight.cargo is :card and notch != @card_seat.notch { continue }
     for undrained in @slings[thrower].before(flight.age).before_throw(flight.cargo, notch) {
@@ -84,7 +84,7 @@ fn Line.aiming_again(self, flight: Flight, notch: Notch, thrower: Sling) -> Line
   if flight.cargo is :parcel { has_parcel[@stop] = true }
   activity: Activity = match flight.cargo {
     :card => :aiming_card
-    :parcel => :aiming_parcel(Seat { ..posting_seat, notch })
+    :parcel => :aiming_parcel(Seat { ..loading_seat, notch })
   }
 
   Line { ..self, slings, now: @now - flight.age, activity, has_parcel }
