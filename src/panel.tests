@@ -58,6 +58,16 @@ test "a reading is green up to its limit, and red above it" {
   }
 }
 
+test "the gauges show the gap that the catch then has" {
+  var player = Player.new()
+  screen = player.wait_for_mid_window()
+  expect screen.contains("NOW █")
+  _ = player.press(" ")
+  expect player.watch(110).contains("Mars caught the card")
+  gap = player.state.game.card.postmarks[1].gap else panic("a catch has a gap")
+  expect screen.contains(" {gap.km} / 250 km") and screen.contains(" {gap.km_per_day} / 400 km/day")
+}
+
 test "the gauges keep their readings while the pouch flies" {
   var player = aiming(:card)
   before = player.wait_for_mid_window()
@@ -240,6 +250,14 @@ test "a sling's bar is green from 80% of full spin, orange from 65%, and red bel
   frame = player.frame()
   expect spin_on(frame.text(), 0) == spin
   expect only_in(style, frame)[spin_row].starts_with(" ━━━━")
+}
+
+test "the calendar counts down to the birthday" {
+  var player = Player.new()
+  while player.state.game.today() < 99 { player.state.next_frame() }
+  expect player.screen().contains("birthday in 1 day ")
+  while player.state.game.today() < 100 { player.state.next_frame() }
+  expect player.screen().contains("missed the birthday") and player.screen().contains("Apr 11")
 }
 
 test "the birthday turns red when it's 15 days off" {
