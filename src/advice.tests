@@ -1,9 +1,9 @@
 import random
 import ./controls { Controls }
 import ./player { Player }
-import ./screen_rows { advice_on, marks_on, news_on }
+import ./screen_rows { advice_on, arm_row, column_of, marks_on, news_on }
 import ./sling { Notch, Seat, Sling }
-import ./space { full_turn }
+import ./space { full_turn, ticks_per_day }
 
 // Wearing slings down is much quicker on a bare game, which is then opened to read its screen.
 fn advice_for(game: Game) -> Text {
@@ -208,6 +208,34 @@ fn best_marks(screen: Str) -> (Text, List<Int>)? {
   none
 }
 
+// Checks the advice at every notch against the marks. Adds to `kinds` the best mark, with how each
+// piece of advice begins.
+fn Player.check_advice(edit self, edit kinds: Set<(Text, Text)>) {
+  shown = best_marks(@screen())
+  for notch in 1..=tip {
+    @slide_to(notch)
+    screen = @screen()
+    words = advice_on(screen)
+    expect screen.lines()[arm_row].char_list()[column_of(notch)] is '◆' | '■'
+    some((mark, best)) = shown else {
+      expect not words.contains("▲") and not words.contains("△")
+      continue
+    }
+
+    if @would_be_caught(notch) {
+      expect words == "Now! Press Space."
+    } else if best.has(notch) {
+      expect words.starts_with("Lined up.")
+    } else {
+      expect words.starts_with("Slide to a {mark}, or press Tab")
+        or (words.contains("← to a {mark}") and best.any(other => other < notch))
+        or (words.contains("→ to a {mark}") and best.any(other => other > notch))
+    }
+
+    kinds.add((mark, words.first_bytes(3)))
+  }
+}
+
 test "wherever play leads, the advice rests only at the best marks, and leads there from the rest" {
   set_time_limit(120s)
   var kinds = Set<(Text, Text)>()
@@ -220,23 +248,22 @@ test "wherever play leads, the advice rests only at the best marks, and leads th
         twin.wait_until(window.first)
       }
 
-      (mark, best) = best_marks(twin.screen()) else continue
-      for notch in 1..=tip {
-        words = twin.advice_at(notch)
-        if twin.would_be_caught(notch) {
-          expect words == "Now! Press Space."
-        } else if best.has(notch) {
-          expect words.starts_with("Lined up.")
-        } else {
-          expect words.starts_with("Slide to a {mark}, or press Tab")
-            or (words.contains("← to a {mark}") and best.any(other => other < notch))
-            or (words.contains("→ to a {mark}") and best.any(other => other > notch))
-        }
-
-        kinds.add((mark, words.first_bytes(3)))
-      }
+      twin.check_advice(edit kinds)
     }
   }
 
   expect kinds.size == 6  // Each of the three kinds of advice, with a ▲ and without.
+
+  // The same goes for a player who only waits, at a sling that's fresh or worn.
+  kinds = Set()
+  for (seed, throws) in [(0, 0), (7, 0), (7, 1), (1, 1), (2, 2), (3, 2)] {
+    var player = Player.new(seed)
+    for _ in 0..throws { player.waste_throw() }
+    for _ in 0..12 {
+      player.wait_until(player.mail().now + 2 * ticks_per_day)
+      player.check_advice(edit kinds)
+    }
+  }
+
+  expect kinds.has(("▲", "Sli")) and kinds.has(("△", "Sli"))
 }

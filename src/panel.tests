@@ -2,8 +2,8 @@
 import ./controls { Controls, Throw }
 import ./player { Player }
 import ./screen_rows {
-  advice_on, arm_row, calendar_row, gauge_row, mark_rows, only_in, planet_row, scene_rows, spin_on,
-  spin_row, timing_row,
+  arm_row, calendar_row, gauge_row, mark_rows, only_in, planet_row, scene_rows, spin_on, spin_row,
+  timing_row,
 }
 import ./sling { Cargo, Seat }
 
@@ -161,41 +161,6 @@ test "a notch's mark is that of its widest window on the swing" (
     ticks = openings.filter(found => found.notch == at + 1).map(found => found.ticks).max() else 0
     expect mark == if ticks >= 5 { '▲' } else if ticks > 0 { '△' } else { ' ' }
   }
-}
-
-fn columns_of(mark: Char, row: Str) -> List<Int> {
-  var columns = List<Int>()
-  for column, shown in row.char_list() {
-    if shown == mark { columns.push(column) }
-  }
-
-  columns
-}
-
-test "the mark that the advice names is on the screen, in the direction of its arrow" {
-  set_time_limit(120s)
-  var named = Set<Char>()
-  for (seed, throws) in [(0, 0), (7, 0), (7, 1), (1, 1), (2, 2), (3, 2)] {
-    var player = Player.new(seed)
-    for _ in 0..throws { player.waste_throw() }
-    for _ in 0..12 {
-      player.wait_until(player.state.game.line.now + 2 * ticks_per_day)
-      for notch in 11..=tip {
-        player.slide_to(notch)
-        screen = player.screen()
-        words = advice_on(screen)
-        mark = words.char_list().first_where(shown => shown is '▲' | '△') else continue
-        column = screen.lines()[arm_row].char_list().find('◆') else panic("no card")
-        found = screen.lines()[mark_rows.0..mark_rows.1].flat_map(row => columns_of(mark, row))
-        expect not found.is_empty()
-        if words.contains("←") { expect found.any(at => at < column) }
-        if words.contains("→") { expect found.any(at => at > column) }
-        named.add(mark)
-      }
-    }
-  }
-
-  expect named.size == 2
 }
 
 test "each half of a block on the timing strip is a tick whose throw is caught" {

@@ -23,7 +23,8 @@ pub fn decode(contents: [u8]) -> Game {
   Game.restore(saved) else fail Flaw.forbidden
 }
 
-// A save that opens gives exactly the game that was saved.
+// Nothing calls this. It's here for its claim, which proves that a save that opens gives exactly
+// the game that was saved.
 pub fn reopens_unchanged(game: Game) -> Bool {
   claim if succeeds { result }
 

@@ -1,6 +1,6 @@
 // Where each thing is on a screen of 80 by 24, and helpers that read it from there.
 import extra/tui { Frame, Style }
-import ./sling { tip }
+import ./sling { Notch, tip }
 
 // A pair is a first row, and the row after the last.
 pub const calendar_row = 0
@@ -13,6 +13,9 @@ pub const timing_row = 19
 pub const gauge_row = 20
 const news_row = 21
 const advice_row = 22
+
+// Returns the column of a notch, in the arm's row and in those of the marks.
+pub fn column_of(notch: Notch) -> Size { 14 + 2 * notch }
 
 // Returns a sling's spin, such as "87%".
 pub fn spin_on(screen: Str, stop: Size) -> Text {
@@ -27,7 +30,7 @@ pub fn marks_on(screen: Str) -> List<Text> {
     cells = row.char_list()
     var words = cells[..14].map(shown => "{shown}").join("").trim() + ":"
     for notch in 1..=tip {
-      if cells.get(14 + 2 * notch) is some(mark) and mark != ' ' { words.add(" {mark}{notch}") }
+      if cells.get(column_of(notch)) is some(mark) and mark != ' ' { words.add(" {mark}{notch}") }
     }
 
     words

@@ -1,4 +1,4 @@
-// These tests press S, and read the screen as a player does.
+// These tests press S, and read the screen as a player does. Its refusal is in commands.tests.
 import ./controls { Controls }
 import ./player { Player }
 import ./screen_rows { marks_on, scene_on, spin_on }
@@ -67,45 +67,6 @@ test "a new card starts on the usual arm, wherever the last one was" {
   player.expect_catch((16, 118), 492, "Mars caught the card, 160 km and 259 km/day off.")
 }
 
-test "S is refused from the throw of a parcel that will be caught until it has been reeled in" {
-  var player = Player.paused()
-  player.throw_all([(16, 118)])
-  _ = player.press("\tdddddds")
-  player.wait_until(1326)
-  expect player.screen().contains("NOW")
-  _ = player.press(" p")
-  while not player.state.game.line.is_aiming() {
-    game = copy player.state.game
-    expect player.press("s").contains("The card can't swap until the parcel is lost or reeled in.")
-    expect player.state.game == game and player.state.pace is :paused
-    expect player.press(".").contains("Mars caught the parcel, 53 km") == (game.line.now == 1666)
-  }
-
-  arm = player.state.game.line.card_seat.arm
-  _ = player.press("s")
-  expect player.state.game.line.card_seat.arm != arm and player.state.game.card.parcels_caught == 1
-}
-
-// From notch 20, the parcel goes wide at tick 492, and just misses at 1320. At 1326 it's on course
-// for the tip of the arm that holds the card.
-test "S is refused while a parcel is on its way to any kind of miss" {
-  var player = Player.paused()
-  player.throw_all([(16, 118)])
-  _ = player.press("\tdddddd")
-  (tick, keys) = each((492, " "), (1320, "s "), (1326, " "))
-  player.wait_until(tick)
-  _ = player.press(keys + "p")
-  while player.state.game.line.is_parcel_flying() {
-    game = copy player.state.game
-    if game.line.now % 20 == 0 { expect player.press("s").contains("can't swap") }
-    player.state.obey(:swap_arm)
-    expect player.state.game == game
-    player.state.obey(:step)
-  }
-
-  expect player.screen().contains("The parcel missed")
-}
-
 test "two swaps leave the game and the whole screen as they were, even late in a window" {
   var player = Player.paused()
   _ = player.press(each("dd", "sdddd", "\tddddd"))
@@ -127,33 +88,4 @@ test "the windows after a swap are the true ones, whatever has happened since th
   var fresh = Timetable.new()
   fresh.update(player.state.game.line.aim(), player.state.game.line.now)
   expect player.state.outlook.timetable.windows == fresh.windows
-}
-
-test "S is refused until a badly thrown parcel is lost" {
-  var player = Player.paused()
-  _ = player.press("\tddddd")
-  player.wait_until(1995)
-  _ = player.press(" p")
-  for tick in [2005, 2387] {
-    player.wait_until(tick)
-    game = copy player.state.game
-    expect player.press("s").contains("can't swap") and player.state.game == game
-  }
-
-  missed = player.press(".")
-  expect missed.contains("The parcel missed") and marks_on(missed)[0].starts_with("in 1.4 days:")
-  expect marks_on(player.press("s"))[0].starts_with("in 3.5 days:")
-}
-
-test "the refusal of S is gone once the parcel has been reeled in" {
-  var player = Player.paused()
-  player.throw_all([(16, 118)])
-  _ = player.press("\ts")
-  player.expect_catch((20, 1326), 1667, "Mars caught the parcel")
-  player.wait_until(1669)
-  expect player.press("s").contains("can't swap")
-  player.wait_until(1743)
-  expect player.screen().contains("can't swap")
-  expect not player.press(".").contains("can't swap") and player.state.game.line.is_aiming()
-  expect not player.press("s").contains("can't swap")
 }
