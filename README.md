@@ -101,8 +101,8 @@ fails, that's said after the trails, and Q exits with 1.
 - Someone who edits a save and recomputes its checksum can give themselves spin.
 - Days can pass behind a frozen terminal. Time stands still from when it has refused output for a
   second until it takes output again, but the game can't know of a freeze until the buffers on the
-  way have filled. That's about a day on a local terminal, but can be many more through ssh, and it
-  never happens under a tmux or screen that keeps reading.
+  way have filled. That takes about a day on a local terminal, and can take many more through ssh.
+  Under a tmux or screen that keeps reading, they never fill.
 
 ## What's proved, and what's only tested
 `stet prove` checks the proofs, and `stet test --scripts` runs the tests.

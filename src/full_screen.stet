@@ -39,6 +39,7 @@ pub fn run(edit app: App, file: SaveFile?) -> ui.Ending {
   ending
 }
 
+// Steps 1 to 3, inside the inner layer.
 fn play_then_drain(edit app: App, file: SaveFile?) -> ui.Ending {
   (ending, received) = sockets.until_signal([:term, :int, :hup, :quit], time_to_stop, () => {
     played = play_then_save(edit app, file)
@@ -55,6 +56,7 @@ fn play_then_drain(edit app: App, file: SaveFile?) -> ui.Ending {
   ending
 }
 
+// Steps 1 and 2. The view draws only to the outbox.
 fn play_then_save(edit app: App, file: SaveFile?) -> ui.Ending {
   ending = with ScreenIo = outbox.Queued {} {
     ui.run(edit app, (edit draft, edit provider) => {
